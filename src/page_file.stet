@@ -1,0 +1,109 @@
+// The file of fixed-size pages. A page is never changed while a link leads to it: each write goes
+// to an unused page, and returns a new link.
+import crc
+import io
+import ./keys { Prefix }
+import ./page { Link, PageSize, Record }
+
+pub type PageCount = Int where 0 <= it <= 1 << 32
+
+// The store's files hold something that this program didn't write there.
+pub data Damaged { problem: Text }
+
+pub type PageFile {
+  file: io.File,
+  pub readonly page_size: PageSize,
+  pub readonly page_count: PageCount,
+}
+
+pub fn PageFile.new(take file: io.File, page_size: PageSize, page_count: PageCount) -> PageFile {
+  PageFile { file, page_size, page_count }
+}
+
+pub fn PageFile.capacity(self) -> Int { page.capacity(@page_size) }
+
+pub fn PageFile.read_leaf(self, link: Link) -> List<Record> {
+  records = page.decode_leaf(@read(link)) else fail damaged(link, "can't be decoded")
+  if not is_leaf(records) or leaf_prefix(records) != link.prefix {
+    fail damaged(link, "has keys out of place")
+  }
+
+  records
+}
+
+pub fn PageFile.read_directory(self, link: Link) -> List<Link> {
+  links = page.decode_directory(@read(link)) else fail damaged(link, "can't be decoded")
+  if not is_directory(links) or directory_prefix(links) != link.prefix {
+    fail damaged(link, "has links out of place")
+  }
+
+  // This also rules out a cycle.
+  if links.any(child => child.height >= link.height) { fail damaged(link, "links upward") }
+
+  links
+}
+
+pub fn PageFile.write_leaf(edit self, records: [Record]) -> Link {
+  require is_leaf(records)
+
+  @write(page.encode_leaf(records, @page_size), leaf_prefix(records), 0)
+}
+
+pub fn PageFile.write_directory(edit self, links: [Link]) -> Link {
+  require is_directory(links)
+
+  @write(page.encode_directory(links, @page_size), directory_prefix(links), height_above(links))
+}
+
+// Returns the longest prefix of all of these records, which are in order.
+pub fn leaf_prefix(records: [Record]) -> Prefix {
+  Prefix.common(records[0].key, records[records.size - 1].key)
+}
+
+// Returns the longest prefix of all that's below these links, which are in order.
+pub fn directory_prefix(links: [Link]) -> Prefix {
+  Prefix.common(links[0].prefix.first, links[links.size - 1].prefix.last())
+}
+
+// Returns the height of a directory that holds these links.
+pub fn height_above(links: [Link]) -> u8 {
+  var height: u8 = 0
+  for link in links { height = max(height, link.height + 1) }
+  height
+}
+
+fn is_leaf(records: [Record]) -> Bool {
+  records.size >= 1 and every i in 1..records.size { records[i - 1].key < records[i].key }
+}
+
+fn is_directory(links: [Link]) -> Bool {
+  links.size >= 2
+    and every i in 1..links.size { links[i - 1].prefix.last() < links[i].prefix.first }
+}
+
+fn PageFile.read(self, link: Link) -> List<u8> {
+  claim if succeeds { crc.crc32c(0, result) == link.checksum }
+
+  if link.page >= @page_count { fail damaged(link, "was never committed") }
+  contents =
+    @file.read_exact(Int(link.page) * @page_size, @page_size) else fail damaged(link, "is missing")
+  if crc.crc32c(0, contents) != link.checksum { fail damaged(link, "has the wrong checksum") }
+
+  contents
+}
+
+fn PageFile.write(edit self, contents: [u8], prefix: Prefix, height: u8) -> Link {
+  number = @allocate()
+  @file.write_at(Int(number) * @page_size, contents)
+  Link { prefix, height, page: number, checksum: crc.crc32c(0, contents) }
+}
+
+fn PageFile.allocate(edit self) -> u32 {
+  number = u32.of(@page_count) else fail @file.error(:too_large)
+  @page_count += 1
+  number
+}
+
+pub fn damaged(link: Link, problem: Str) -> Damaged {
+  Damaged { problem: "page {link.page} {problem}" }
+}
