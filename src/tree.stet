@@ -1,0 +1,121 @@
+// A binary radix tree over the bits of a key, cut into pages.
+//
+// A leaf holds a whole subtree's records. When they no longer fit, it splits at the first bit where
+// they differ. A directory holds a piece of the tree above the leaves, as the sorted list of the
+// links that leave that piece. Its branches needn't be stored, since the links' prefixes give them.
+// A full directory splits at a branch too, and the branch moves up to the directory above.
+import ./keys { BitIndex, Key, Prefix, has_bit }
+import ./page { Link, Record }
+import ./page_file { PageFile, directory_prefix, height_above }
+
+// Returns the root of a tree that also has these records, which are in order and have new keys.
+// It writes a new copy of each page that changes, so the old root still leads to the old tree.
+pub fn insert(edit pages: PageFile, root: Link?, records: [Record]) -> Link? {
+  links = merge(edit pages, as_list(root), records)
+  if links.is_empty() { none } else { seal(edit pages, links) }
+}
+
+// Reads the records with keys from `first` to `last`, in order.
+pub type Walk {
+  first: Key,
+  last: Key,
+  pending: List<Link>,      // the subtrees that are left, with the next one last
+  leaf: List<Record> = [],  // the rest of the current leaf, with the next record last
+}
+
+pub fn Walk.new(root: Link?, first: Key, last: Key) -> Walk {
+  Walk { first, last, pending: as_list(root) }
+}
+
+pub fn Walk.next(edit self, pages: PageFile) -> Record? {
+  loop {
+    while @leaf.pop() is some(record) {
+      if @first <= record.key <= @last { return record }
+    }
+
+    link = try @pending.pop()
+    if not overlaps(link.prefix, @first, @last) { continue }
+    if link.height == 0 {
+      @leaf = pages.read_leaf(link)
+      @leaf.reverse()
+    } else {
+      @pending.append(pages.read_directory(link).reversed())
+    }
+  }
+}
+
+fn overlaps(prefix: Prefix, first: Key, last: Key) -> Bool {
+  // A subtree that's passed over has no key in the range.
+  claim every key: Key {
+    if prefix.covers(key) and first <= key <= last { result }
+  }
+
+  prefix.first <= last and first <= prefix.last()
+}
+
+fn as_list(root: Link?) -> List<Link> {
+  if root is some(link) { [link] } else { [] }
+}
+
+// Adds the records to the subtree that the links make up. Returns the links of the new subtree,
+// which fit in one directory. They're left unwritten, since the caller may put more beside them.
+fn merge(edit pages: PageFile, links: [Link], records: [Record]) -> List<Link> {
+  if records.is_empty() { return copy links }
+  if links.is_empty() and records.size <= pages.capacity() {
+    // allow(slow-guard): checking a page's order costs little beside writing it
+    return [pages.write_leaf(records)]
+  }
+
+  if links is [link] {
+    if link.height > 0 {
+      return merge(edit pages, pages.read_directory(link), records)
+    }
+
+    return merge(edit pages, [], interleave(pages.read_leaf(link), records))
+  }
+
+  bit = branch_bit(links, records)
+  link_cut = links.partition_point(link => not has_bit(link.prefix.first, bit))
+  record_cut = records.partition_point(record => not has_bit(record.key, bit))
+  zeros = merge(edit pages, links[..link_cut], records[..record_cut])
+  ones = merge(edit pages, links[link_cut..], records[record_cut..])
+  join(edit pages, zeros, ones)
+}
+
+// Returns the first bit that isn't the same in all of the links and records.
+fn branch_bit(links: [Link], records: [Record]) -> BitIndex {
+  var lowest = records[0].key, highest = records[records.size - 1].key
+  if not links.is_empty() {
+    stored = directory_prefix(links)
+    lowest = min(lowest, stored.first)
+    highest = max(highest, stored.last())
+  }
+
+  Prefix.common(lowest, highest).length
+}
+
+// Joins the two sides of a branch. The lower side goes into a page of its own, which makes room
+// without making the tree higher. Only if the two still don't fit does the branch move up a level.
+fn join(edit pages: PageFile, take zeros: List<Link>, take ones: List<Link>) -> List<Link> {
+  if height_above(zeros) < height_above(ones) {
+    zeros = [seal(edit pages, zeros)]
+  } else if height_above(ones) < height_above(zeros) {
+    ones = [seal(edit pages, ones)]
+  }
+
+  if zeros.size + ones.size <= pages.capacity() { return zeros + ones }
+
+  [seal(edit pages, zeros), seal(edit pages, ones)]
+}
+
+// Returns one link that stands for all of these.
+fn seal(edit pages: PageFile, links: [Link]) -> Link {
+  // allow(slow-guard): checking a page's order costs little beside writing it
+  if links is [link] { link } else { pages.write_directory(links) }
+}
+
+fn interleave(take stored: List<Record>, added: [Record]) -> List<Record> {
+  stored.extend(added)
+  stored.sort_by(record => record.key)
+  stored
+}
