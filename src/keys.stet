@@ -3,6 +3,7 @@
 // A key is a hardware address followed by a serial number, which counts the observations in the
 // order that they were added. The serial number makes each key unique, so an address with more
 // observations than fit in a page splits like anything else, and a cursor can point between them.
+import bytes { Bytes }
 
 pub const address_bits = 48
 pub const serial_bits = 48
@@ -35,6 +36,8 @@ pub fn has_bit(key: Key, index: BitIndex) -> Bool { ((key >> (key_bits - 1 - ind
 // The keys that begin with the first `length` bits of `first`, whose other bits are zero.
 pub type Prefix { pub readonly first: Key, pub readonly length: PrefixLength }
   claim (@first & trailing_mask(@length)) == 0
+
+pub Prefix is Bytes
 
 fn trailing_mask(length: PrefixLength) -> Key { (i128(1) << (key_bits - length)) - 1 }
 

@@ -55,6 +55,9 @@ pub fn PageFile.write_directory(edit self, links: [Link]) -> Link {
   @write(page.encode_directory(links, @page_size), directory_prefix(links), height_above(links))
 }
 
+// Makes all that has been written durable.
+pub fn PageFile.sync(self) { @file.sync() }
+
 // Returns the longest prefix of all of these records, which are in order.
 pub fn leaf_prefix(records: [Record]) -> Prefix {
   Prefix.common(records[0].key, records[records.size - 1].key)

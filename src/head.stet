@@ -1,0 +1,28 @@
+// The small file that says what's committed. Replacing it is the one step that commits a batch.
+import bytes { Bytes }
+import ./checksummed
+import ./keys { Serial }
+import ./page { Link, PageSize }
+import ./page_file { PageCount }
+
+// The number is the version of the pages' layout.
+const magic = "apradix 1\n"
+
+pub data Head {
+  page_size: PageSize,
+  page_count: PageCount = 0,  // any pages past this were left by a batch that didn't commit
+  root: Link? = none,
+  batches: Size = 0,
+  observations: Serial = 0,  // this is also the next serial number
+}
+
+Head is Bytes { is_saved = true }
+
+pub fn Head.encode(self) -> List<u8> { checksummed.wrap(concat([magic, bytes.encode(self)])) }
+
+pub fn decode(saved: [u8]) -> Head? {
+  payload = try checksummed.unwrap(saved)
+  bytes.try_decode<Head>(try payload.strip_prefix(magic))
+}
+
+test "a head reads back as it was written" (head: Head) { expect decode(head.encode()) == head }

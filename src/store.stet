@@ -1,0 +1,108 @@
+// A store is a folder with two files: `pages`, which holds the tree, and `head`, which names its
+// root.
+//
+// A batch writes only to pages that the head doesn't lead to, syncs them, and then replaces the
+// head in one atomic step. So a crash leaves the old tree or the new one, with nothing to replay.
+import io
+import ./head { Head }
+import ./keys { Prefix, Serial }
+import ./observation { Observation }
+import ./page { Link, PageSize, Record }
+import ./page_file { Damaged, PageFile }
+import ./tree
+
+const default_page_size = 4096
+
+pub data NoStore {}
+
+// Stores all of the batch or none of it, and returns its number, counting from 1. It creates the
+// store if there isn't one. When it returns, the batch will survive a kill or a power loss.
+pub fn add(folder: Path, batch: [Observation], new_page_size: PageSize = default_page_size) -> Int {
+  io.make_folders(folder)
+  _writer_lock = io.lock("{folder}/")
+  (base, pages) = recover(folder, new_page_size)
+  commit(folder, base, take pages, batch).batches
+}
+
+// The store as of one commit. Batches that are added later don't change it.
+pub type Snapshot { head: Head, pages: PageFile }
+
+pub fn open(folder: Path) -> Snapshot {
+  saved = read_head(folder) else fail NoStore {}
+  if saved.batches == 0 { fail NoStore {} }  // Its first batch didn't commit.
+
+  file = io.open("{folder}/pages")
+  Snapshot { head: saved, pages: PageFile.new(take file, saved.page_size, saved.page_count) }
+}
+
+// Passes on the observations whose addresses begin with the prefix, in address order.
+pub fn Snapshot.scan<E>(self, prefix: Prefix, emit: fn(Observation) fails E) {
+  var walk = tree.Walk.new(@head.root, prefix.first, prefix.last())
+  while walk.next(@pages) is some(record) { emit(observation_of(record)) }
+}
+
+// Returns the committed state, once it's safe to build on, however the last writer ended.
+fn recover(folder: Path, new_page_size: PageSize) -> (Head, PageFile) {
+  saved = read_head(folder)
+  base = saved else Head { page_size: new_page_size }
+  file = io.open_to_write("{folder}/pages")
+  committed_bytes = base.page_count * base.page_size
+  if file.size() < committed_bytes { fail Damaged { problem: "the file of pages is cut short" } }
+
+  // A head that can be read may not be durable yet, if its writer died or its sync failed.
+  save_head(folder, base)
+
+  // Writing over an unfinished batch isn't enough, since a block whose sync failed can stay lost.
+  file.resize(committed_bytes)
+  (base, PageFile.new(take file, base.page_size, base.page_count))
+}
+
+fn commit(folder: Path, base: Head, take pages: PageFile, batch: [Observation]) -> Head {
+  // The head moves only after the new pages are durable, and success means that it has moved.
+  claim before io.save(_, _, _) { io.File.sync returned _ }
+  claim before io.File.write_at(_, _, _) { io.File.sync never called }
+  claim if succeeds { io.save(durable: true) returned _ }
+
+  root = tree.insert(edit pages, base.root, records_of(batch, base.observations))
+  pages.sync()
+  next = Head {
+    ..base,
+    page_count: pages.page_count,
+    root,
+    batches: base.batches + 1,
+    observations: base.observations + batch.size,
+  }
+
+  save_head(folder, next)
+  next
+}
+
+// Returns none if no store has been created in the folder.
+fn read_head(folder: Path) -> Head? {
+  // This is asked first because a new store saves its head before it writes any page.
+  has_pages = io.stat("{folder}/pages") is some(stat) and stat.size > 0
+  saved = io.read("{folder}/head") catch io.Error { reason: :missing, .. } {
+    if has_pages { fail Damaged { problem: "the head is missing" } }
+    return none
+  }
+
+  head.decode(saved) else fail Damaged { problem: "the head can't be decoded" }
+}
+
+fn save_head(folder: Path, next: Head) { io.save("{folder}/head", next.encode()) }
+
+// Numbers the observations in the order that they came, and sorts them by key.
+fn records_of(batch: [Observation], first_serial: Serial) -> List<Record> {
+  var records = List.filled_by(batch.size, index => {
+    Observation { address, time, signal } = batch[index]
+    Record { key: keys.key_of(address, first_serial + index), time, signal }
+  })
+
+  // The sort is stable, so each address's serial numbers stay in order.
+  records.sort_by_int(record => keys.address_of(record.key))
+  records
+}
+
+fn observation_of(record: Record) -> Observation {
+  Observation { address: keys.address_of(record.key), time: record.time, signal: record.signal }
+}
