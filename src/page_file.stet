@@ -8,7 +8,7 @@ import ./page { Link, PageSize, Record }
 pub type PageCount = Int where 0 <= it <= 1 << 32
 
 // The store's files hold something that this program didn't write there.
-pub data Damaged { problem: Text }
+pub data Damaged { problem: LogLine }
 
 pub type PageFile {
   file: io.File,
@@ -107,6 +107,6 @@ fn PageFile.allocate(edit self) -> u32 {
   number
 }
 
-pub fn damaged(link: Link, problem: Str) -> Damaged {
+pub fn damaged(link: Link, problem: LogLine) -> Damaged {
   Damaged { problem: "page {link.page} {problem}" }
 }
