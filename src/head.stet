@@ -9,6 +9,7 @@ import ./page_file { PageCount }
 const magic = "apradix 1\n"
 
 pub data Head {
+  store_id: u64,  // random, so that a cursor can't be used on another store by mistake
   page_size: PageSize,
   page_count: PageCount = 0,  // any pages past this were left by a batch that didn't commit
   root: Link? = none,

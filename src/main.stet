@@ -24,6 +24,7 @@ fn main() -> u8 {
       io.Error(e) => io.report(1, "apradix: {e}")
       store.NoStore(_) => io.report(1, "apradix: there's no store in that folder")
       BadInput(e) => io.report(2, "apradix: {e.message}")
+      store.WrongCursor(e) => io.report(2, "apradix: {e.message}")
       Damaged(e) => io.report(3, "apradix: the store is damaged: {e.problem}")
     }
   }
@@ -34,8 +35,8 @@ fn main() -> u8 {
 fn run(command: Command) {
   match command {
     :add(folder, file) => add(folder.path(), file?.path())
-    :lookup(folder, address) => print_scan(folder.path(), read_address(address))
-    :scan(folder, prefix) => print_scan(folder.path(), read_prefix(prefix else "bits:"))
+    :lookup(folder, address) => scan(folder.path(), read_address(address), none)
+    :scan(folder, prefix) => scan(folder.path(), read_prefix(prefix else "bits:"), none)
   }
 }
 
@@ -74,7 +75,10 @@ fn read_prefix(text: Str) -> Prefix {
     else fail BadInput { message: "expected a prefix such as aa:bb:cc, aa:c0/10 or bits:101" }
 }
 
-fn print_scan(folder: Path, prefix: Prefix) {
+fn scan(folder: Path, prefix: Prefix, limit: Size?) {
   snapshot = store.open(folder)
-  io.with_stdout(print => snapshot.scan(prefix, seen => print(notation.format_observation(seen))))
+  io.with_stdout(
+    print => _ =
+      snapshot.scan(snapshot.begin(prefix), limit, seen => print(notation.format_observation(seen)))
+  )
 }

@@ -4,6 +4,7 @@
 // A batch writes only to pages that the head doesn't lead to, syncs them, and then replaces the
 // head in one atomic step. So a crash leaves the old tree or the new one, with nothing to replay.
 import io
+import ./cursor { Cursor }
 import ./head { Head }
 import ./keys { Prefix, Serial }
 import ./observation { Observation }
@@ -14,6 +15,11 @@ import ./tree
 const default_page_size = 4096
 
 pub data NoStore {}
+
+pub table WrongCursor | message: LogLine {
+  other_store         | "the cursor is from another store"
+  later_state         | "the cursor is from a later state of this store"
+}
 
 // Stores all of the batch or none of it, and returns its number, counting from 1. It creates the
 // store if there isn't one. When it returns, the batch will survive a kill or a power loss.
@@ -35,16 +41,38 @@ pub fn open(folder: Path) -> Snapshot {
   Snapshot { head: saved, pages: PageFile.new(take file, saved.page_size, saved.page_count) }
 }
 
-// Passes on the observations whose addresses begin with the prefix, in address order.
-pub fn Snapshot.scan<E>(self, prefix: Prefix, emit: fn(Observation) fails E) {
-  var walk = tree.Walk.new(@head.root, prefix.first, prefix.last())
-  while walk.next(@pages) is some(record) { emit(observation_of(record)) }
+// Returns a cursor for the observations that are here now and whose addresses have this prefix.
+pub fn Snapshot.begin(self, prefix: Prefix) -> Cursor {
+  cursor.begin(@head.store_id, prefix, @head.observations)
+}
+
+// Passes on the cursor's observations in address order, and stops after `limit` if there is one.
+// Returns a cursor for the rest, or none if there are no more.
+pub fn Snapshot.scan<E>(
+  self,
+  from: Cursor,
+  limit: Size?,
+  emit: fn(Observation) fails E,
+) -> Cursor? {
+  if from.store_id != @head.store_id { fail WrongCursor.other_store }
+  if from.horizon > @head.observations { fail WrongCursor.later_state }
+
+  var walk = tree.Walk.new(@head.root, from.first, from.last), emitted = 0
+  while walk.next(@pages) is some(record) {
+    if not from.wants(record.key) { continue }
+    if emitted == limit { return from.stopped_at(record.key) }
+
+    emit(observation_of(record))
+    emitted += 1
+  }
+
+  none
 }
 
 // Returns the committed state, once it's safe to build on, however the last writer ended.
 fn recover(folder: Path, new_page_size: PageSize) -> (Head, PageFile) {
   saved = read_head(folder)
-  base = saved else Head { page_size: new_page_size }
+  base = saved else Head { store_id: Random.bytes(8).load_le64(0), page_size: new_page_size }
   file = io.open_to_write("{folder}/pages")
   committed_bytes = base.page_count * base.page_size
   if file.size() < committed_bytes { fail Damaged { problem: "the file of pages is cut short" } }

@@ -22,9 +22,11 @@ fn matching(added: [Observation], pattern: Int, bits: Int) -> List<Observation> 
     .sorted_by(one => one.address)
 }
 
+fn prefix(pattern: Int, bits: Int) -> Prefix { Prefix.new(keys.key_of(pattern, 0), bits) }
+
 fn Snapshot.list(self, pattern: Int = 0, bits: Int = 0) -> List<Observation> {
   var found = List<Observation>()
-  @scan(Prefix.new(keys.key_of(pattern, 0), bits), one => found.push(one))
+  expect @scan(@begin(prefix(pattern, bits)), none, one => found.push(one)) is none
   found
 }
 
@@ -69,4 +71,66 @@ test "nothing is added to a file of pages that's cut short" {
   _ = add("s", numbered(0, 9), 68)
   io.open_to_write("s/pages").resize(100)
   expect add("s", []) fails Damaged { problem: "the file of pages is cut short" }
+}
+
+// One run of a scan, and the batch that's added before the next.
+data Turn { limit: Limit, then_add: List<Heard> }
+type Limit = Int where 0 <= it <= 4
+
+// Each run opens the store again and reads its cursor from a token, as a later process would.
+fn resume(token: Str, limit: Size?, edit found: List<Observation>) -> Text? {
+  from = cursor.from_token(token) else panic("the token doesn't read back")
+  open("s").scan(from, limit, one => found.push(one)).map(rest => rest.token())
+}
+
+test "a scan in pieces gives what was there when it began, whatever is added between them" (
+  size: SmallPage,
+  first: List<Heard>,
+  turns: List<Turn>,
+  probe: Sample,
+  bits: AddressBits,
+) {
+  // Most long prefixes match little, so every other case scans everything.
+  length = if first.size % 2 == 0 { 0 } else { bits }
+  _ = add("s", batch_of(first), size.bytes)
+  expected = matching(batch_of(first), probe.address(), length)
+
+  var token = open("s").begin(prefix(probe.address(), length)).token()
+  var found = List<Observation>(), asked = 0
+  for turn in turns {
+    rest = resume(token, turn.limit, edit found)
+    asked += turn.limit
+    expect found == expected.first_items(asked)
+    expect (rest is none) == (asked >= expected.size)
+
+    token = rest else return
+    _ = add("s", batch_of(turn.then_add))
+  }
+
+  expect resume(token, none, edit found) is none
+  expect found == expected
+}
+
+test "a cursor inside a run of identical observations survives the splitting of their page" {
+  same = Observation { address: 6, time: 1, signal: -40 }
+  _ = add("s", List.filled(5, same), 128)
+  var found = List<Observation>()
+  token = resume(open("s").begin(prefix(6, 48)).token(), each(0..5), edit found)
+    else panic("the scan ended early")
+
+  _ = add("s", List.filled(40, same) + numbered(0, 40))
+  expect open("s").head.root is some(root) and root.height >= 2
+  expect resume(token, none, edit found) is none
+  expect found == List.filled(5, same)
+}
+
+test "a cursor is refused by another store, and by an older copy of its own" {
+  _ = add("s", numbered(0, 3))
+  older = open("s")
+  _ = add("s", numbered(3, 4))
+  _ = add("t", numbered(0, 4))
+
+  from = open("s").begin(prefix(0, 0))
+  expect open("t").scan(from, none, _ => {}) fails :other_store
+  expect older.scan(from, none, _ => {}) fails :later_state
 }
