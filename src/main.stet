@@ -1,6 +1,7 @@
 // The command that drives the store.
 import cli
 import io
+import ./cursor { Cursor }
 import ./keys { Prefix }
 import ./notation
 import ./observation { Observation }
@@ -9,11 +10,17 @@ import ./store
 
 // Indexes wireless signal observations by hardware address.
 type Command =
-  | add(store: cli.File, file: cli.File?)   // commit a batch of ADDRESS TIME SIGNAL lines
-  | lookup(store: cli.File, address: Text)  // print one address's observations
-  | scan(store: cli.File, prefix: Text?)    // print those under aa:bb, aa:c0/10 or bits:101
+  | add(store: cli.File, file: cli.File?)           // commit a batch of ADDRESS TIME SIGNAL lines
+  | lookup(store: cli.File, address: Text, Paging)  // print one address's observations
+  | scan(store: cli.File, prefix: Text?, Paging)    // print those under aa:bb, aa:c0/10 or bits:101
+  | resume(store: cli.File, cursor: Text, Paging)   // go on from where a --limit stopped
+
+data Paging {
+  limit: Size?,  // stop after N observations, and print a cursor if there are more
+}
 
 Command is cli.Cli
+Paging is cli.Cli { limit as "-n --limit N" }
 
 type BadInput { message: LogLine }
 
@@ -35,8 +42,9 @@ fn main() -> u8 {
 fn run(command: Command) {
   match command {
     :add(folder, file) => add(folder.path(), file?.path())
-    :lookup(folder, address) => scan(folder.path(), read_address(address), none)
-    :scan(folder, prefix) => scan(folder.path(), read_prefix(prefix else "bits:"), none)
+    :lookup(folder, address, paging) => scan(folder.path(), read_address(address), paging)
+    :scan(folder, prefix, paging) => scan(folder.path(), read_prefix(prefix else "bits:"), paging)
+    :resume(folder, token, paging) => resume(folder.path(), read_cursor(token), paging)
   }
 }
 
@@ -75,10 +83,23 @@ fn read_prefix(text: Str) -> Prefix {
     else fail BadInput { message: "expected a prefix such as aa:bb:cc, aa:c0/10 or bits:101" }
 }
 
-fn scan(folder: Path, prefix: Prefix, limit: Size?) {
+fn read_cursor(token: Str) -> Cursor {
+  cursor.from_token(token) else fail BadInput { message: "the cursor is mistyped or incomplete" }
+}
+
+fn scan(folder: Path, prefix: Prefix, paging: Paging) {
   snapshot = store.open(folder)
-  io.with_stdout(
-    print => _ =
-      snapshot.scan(snapshot.begin(prefix), limit, seen => print(notation.format_observation(seen)))
-  )
+  print_scan(snapshot, snapshot.begin(prefix), paging)
+}
+
+fn resume(folder: Path, from: Cursor, paging: Paging) {
+  print_scan(store.open(folder), from, paging)
+}
+
+// The cursor is the last line of the same stream, so whoever has it has had all that came before.
+fn print_scan(snapshot: store.Snapshot, from: Cursor, paging: Paging) {
+  io.with_stdout(print => {
+    rest = snapshot.scan(from, paging.limit, seen => print(notation.format_observation(seen)))
+    if rest is some(next) { print("cursor {next.token()}\n") }
+  })
 }

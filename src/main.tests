@@ -83,3 +83,45 @@ test "a reader that goes away ends the scan with 141" with scenarios {
     expect process.wait_for_exit(1m) == 141
   })
 }
+
+// Expects a command to print these lines and then a cursor, and returns the cursor.
+fn stop_early(command: Str, lines: Str) -> Text {
+  output = run_command(command)
+  (before, some(token)) = output.stdout.cut_text("cursor ") else panic("no cursor was printed")
+  expect output.exit_code == 0 and before == lines
+  token.trim_end()
+}
+
+test "a scan that stops inside one address resumes there, without the newer entries"
+    with scenarios {
+  with_survey(() => {
+    first = stop_early("scan s --limit 1", rows(0, 1))
+    expect run_command("add s survey").exit_code == 0
+
+    second = stop_early("resume s {first} --limit 2", rows(1, 3))
+    expect run_command("resume s {second} --limit 1") == printed(rows(3, 4))
+
+    // A cursor isn't used up.
+    expect run_command("resume s {first}") == printed(rows(1, 4))
+  })
+}
+
+test "a cursor keeps to its lookup or its prefix" with scenarios {
+  with_survey(() => {
+    lookup = stop_early("lookup s 001a2b3c4d5e -n 1", rows(0, 1))
+    expect run_command("resume s {lookup}") == printed(rows(1, 2))
+
+    unstarted = stop_early("scan s f0:9f:c2:0 -n 0", "")
+    expect run_command("resume s {unstarted}") == printed(rows(2, 3))
+  })
+}
+
+test "a cursor that's damaged or from elsewhere is refused" with scenarios {
+  with_survey(() => {
+    token = stop_early("scan s -n 1", rows(0, 1))
+    expect run_command("add t survey").exit_code == 0
+    expect run_command("resume t {token}") == refused(2, "the cursor is from another store")
+    expect run_command("resume s {token[2..]}")
+      == refused(2, "the cursor is mistyped or incomplete")
+  })
+}

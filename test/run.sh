@@ -20,3 +20,13 @@ grep '^[ab]' expected | cmp - found
 
 "$PROGRAM" lookup store 7f:1a:2b:00:01:03 > found
 grep '^7f:1a:2b:00:01:03 ' expected | cmp - found
+
+# A scan in pieces, with pages splitting between them, gives what was there when it began.
+"$PROGRAM" scan store --limit 7001 > piece
+grep -v '^cursor ' piece > pieces
+while cursor=$(sed -n 's/^cursor //p' piece) && [ -n "$cursor" ]; do
+  "$PROGRAM" add store batch > /dev/null
+  "$PROGRAM" resume store "$cursor" --limit 7001 > piece
+  grep -v '^cursor ' piece >> pieces
+done
+cmp pieces expected
