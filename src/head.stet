@@ -3,7 +3,7 @@ import bytes { Bytes }
 import ./checksummed
 import ./keys { Serial }
 import ./page { Link, PageSize }
-import ./page_file { PageCount }
+import ./space { PageCount }
 
 // The number is the version of the pages' layout.
 const magic = "apradix 1\n"

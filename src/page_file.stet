@@ -4,21 +4,21 @@ import crc
 import io
 import ./keys { Prefix }
 import ./page { Link, PageSize, Record }
-
-pub type PageCount = Int where 0 <= it <= 1 << 32
+import ./space { PageCount, Space }
 
 // The store's files hold something that this program didn't write there.
 pub data Damaged { problem: LogLine }
 
-pub type PageFile {
-  file: io.File,
-  pub readonly page_size: PageSize,
-  pub readonly page_count: PageCount,
-}
+pub type PageFile { file: io.File, pub readonly page_size: PageSize, space: Space }
 
 pub fn PageFile.new(take file: io.File, page_size: PageSize, page_count: PageCount) -> PageFile {
-  PageFile { file, page_size, page_count }
+  PageFile { file, page_size, space: Space.new(page_count) }
 }
+
+pub fn PageFile.page_count(self) -> PageCount { @space.page_count }
+
+// Lets later writes go to the pages that aren't live.
+pub fn PageFile.reuse_all_but(edit self, is_live: [Bool]) { @space.keep_only(is_live) }
 
 pub fn PageFile.capacity(self) -> Int { page.capacity(@page_size) }
 
@@ -87,7 +87,7 @@ fn is_directory(links: [Link]) -> Bool {
 fn PageFile.read(self, link: Link) -> List<u8> {
   claim if succeeds { crc.crc32c(0, result) == link.checksum }
 
-  if link.page >= @page_count { fail damaged(link, "was never committed") }
+  if link.page >= @page_count() { fail damaged(link, "was never committed") }
   contents =
     @file.read_exact(Int(link.page) * @page_size, @page_size) else fail damaged(link, "is missing")
   if crc.crc32c(0, contents) != link.checksum { fail damaged(link, "has the wrong checksum") }
@@ -96,15 +96,18 @@ fn PageFile.read(self, link: Link) -> List<u8> {
 }
 
 fn PageFile.write(edit self, contents: [u8], prefix: Prefix, height: u8) -> Link {
-  number = @allocate()
+  require contents.size == @page_size
+
+  // It writes one whole page, which wasn't in use.
+  claim before io.File.write_at(_, at, written) {
+    written.size == old @page_size and any number: u32 {
+      at == number * old @page_size and not (old @space).is_used(number)
+    }
+  }
+
+  number = @space.allocate() else fail @file.error(:too_large)
   @file.write_at(Int(number) * @page_size, contents)
   Link { prefix, height, page: number, checksum: crc.crc32c(0, contents) }
-}
-
-fn PageFile.allocate(edit self) -> u32 {
-  number = u32.of(@page_count) else fail @file.error(:too_large)
-  @page_count += 1
-  number
 }
 
 pub fn damaged(link: Link, problem: LogLine) -> Damaged {

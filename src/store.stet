@@ -3,6 +3,9 @@
 //
 // A batch writes only to pages that the head doesn't lead to, syncs them, and then replaces the
 // head in one atomic step. So a crash leaves the old tree or the new one, with nothing to replay.
+//
+// Writers take turns by locking the folder. Readers share a lock on `pages`, which a writer only
+// tests, so neither waits for the other to finish.
 import io
 import ./cursor { Cursor }
 import ./head { Head }
@@ -34,10 +37,18 @@ pub fn add(folder: Path, batch: [Observation], new_page_size: PageSize = default
 pub type Snapshot { head: Head, pages: PageFile }
 
 pub fn open(folder: Path) -> Snapshot {
+  // This is asked first because a new store creates its file of pages before its head.
+  has_head = io.exists("{folder}/head")
+  file = io.open("{folder}/pages") catch io.Error { reason: :missing, .. } {
+    if has_head { fail Damaged { problem: "the file of pages is missing" } }
+    fail NoStore {}
+  }
+
+  // The lock comes before the head is read, or a writer could reuse that head's pages in between.
+  file.lock(shared: true)
   saved = read_head(folder) else fail NoStore {}
   if saved.batches == 0 { fail NoStore {} }  // Its first batch didn't commit.
 
-  file = io.open("{folder}/pages")
   Snapshot { head: saved, pages: PageFile.new(take file, saved.page_size, saved.page_count) }
 }
 
@@ -77,12 +88,26 @@ fn recover(folder: Path, new_page_size: PageSize) -> (Head, PageFile) {
   committed_bytes = base.page_count * base.page_size
   if file.size() < committed_bytes { fail Damaged { problem: "the file of pages is cut short" } }
 
-  // A head that can be read may not be durable yet, if its writer died or its sync failed.
+  // A head that can be read may not be durable yet, if its writer died or its sync failed. Until it
+  // is, a power loss could bring back the one before, whose pages are about to be reused.
   save_head(folder, base)
 
   // Writing over an unfinished batch isn't enough, since a block whose sync failed can stay lost.
   file.resize(committed_bytes)
-  (base, PageFile.new(take file, base.page_size, base.page_count))
+
+  // A reader may be in an older tree, whose pages this one no longer uses. Any reader that comes
+  // after this test gets this tree or a later one.
+  may_reuse = not has_readers(file)
+  var pages = PageFile.new(take file, base.page_size, base.page_count)
+  if may_reuse { pages.reuse_all_but(tree.live_pages(pages, base.root)) }
+
+  (base, pages)
+}
+
+fn has_readers(pages: io.File) -> Bool {
+  pages.lock(wait: 0s) catch io.Error { reason: :busy, .. } { return true }
+  pages.unlock()
+  false
 }
 
 fn commit(folder: Path, base: Head, take pages: PageFile, batch: [Observation]) -> Head {
@@ -95,7 +120,7 @@ fn commit(folder: Path, base: Head, take pages: PageFile, batch: [Observation]) 
   pages.sync()
   next = Head {
     ..base,
-    page_count: pages.page_count,
+    page_count: pages.page_count(),
     root,
     batches: base.batches + 1,
     observations: base.observations + batch.size,

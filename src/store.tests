@@ -134,3 +134,30 @@ test "a cursor is refused by another store, and by an older copy of its own" {
   expect open("t").scan(from, none, _ => {}) fails :other_store
   expect older.scan(from, none, _ => {}) fails :later_state
 }
+
+test "a store whose file of pages is gone is damaged" {
+  _ = add("s", numbered(0, 3))
+  io.remove("s/pages")
+  expect open("s") fails Damaged { problem: "the file of pages is missing" }
+}
+
+test "small batches reuse the pages that earlier ones left" {
+  _ = add("whole", numbered(0, 200), 128)
+  for time in 0..200 { _ = add("s", numbered(time, time + 1), 128) }
+
+  expect open("s").list() == matching(numbered(0, 200), 0, 0)
+  expect open("s").head.page_count <= open("whole").head.page_count + 5
+}
+
+test "an open snapshot keeps its pages while batches are added, and frees them when it closes" {
+  _ = add("s", numbered(0, 30), 68)
+  snapshot = open("s")
+  for time in 30..60 { _ = add("s", numbered(time, time + 1)) }
+  expect snapshot.list() == matching(numbered(0, 30), 0, 0)
+
+  _ = take snapshot
+  page_count = open("s").head.page_count
+  _ = add("s", numbered(60, 70))
+  expect open("s").head.page_count == page_count
+  expect open("s").list() == matching(numbered(0, 70), 0, 0)
+}

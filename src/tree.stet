@@ -44,6 +44,20 @@ pub fn Walk.next(edit self, pages: PageFile) -> Record? {
   }
 }
 
+// Returns whether the tree uses each page of the file. It reads the directories, but no leaf.
+pub fn live_pages(pages: PageFile, root: Link?) -> List<Bool> {
+  var is_live = List.filled(pages.page_count(), false), pending = as_list(root)
+  while pending.pop() is some(link) {
+    if link.page >= is_live.size { fail page_file.damaged(link, "was never committed") }
+    if is_live[link.page] { fail page_file.damaged(link, "is linked twice") }
+
+    is_live[link.page] = true
+    if link.height > 0 { pending.append(pages.read_directory(link)) }
+  }
+
+  is_live
+}
+
 fn overlaps(prefix: Prefix, first: Key, last: Key) -> Bool {
   // A subtree that's passed over has no key in the range.
   claim every key: Key {
