@@ -1,5 +1,9 @@
 // These tests run the real main on a simulated machine.
-import server/scenarios { CommandResult, read_file_bytes, run_command, start_command, write_file }
+import server/scenarios {
+  CommandResult, check_all_or_nothing, check_concurrent, power_loss, read_file_bytes, run_command,
+  start_command, write_file,
+}
+import ./head { Head }
 
 const survey = """
   f0:9f:c2:00:00:01 1700000003 -70
@@ -123,5 +127,81 @@ test "a cursor that's damaged or from elsewhere is refused" with scenarios {
     expect run_command("resume t {token}") == refused(2, "the cursor is from another store")
     expect run_command("resume s {token[2..]}")
       == refused(2, "the cursor is mistyped or incomplete")
+  })
+}
+
+// Returns observations of five addresses, which the time tells apart.
+fn numbered(from: Int, to: Int) -> Text {
+  List.filled_by(to - from, i => "00:00:00:00:00:0{(from + i) % 5} {from + i} -50\n").join("")
+}
+
+// Runs a test's commands on a store with three slots to a page, so that adding the file "a" or "b"
+// splits leaves and directories, reuses free pages and grows the file.
+fn with_small_pages(scene: fn()) {
+  scenarios.run(main, autostart: false, () => {
+    write_file("s/head", Head { store_id: 1, page_size: 68 }.encode())
+    write_file("a", numbered(8, 18))
+    write_file("b", numbered(18, 22))
+    expect run_command("add s", input: numbered(0, 6)).exit_code == 0
+    expect run_command("add s", input: numbered(6, 8)).exit_code == 0
+    scene()
+  })
+}
+
+test "a batch that splits pages is all or nothing, whatever fails" with scenarios {
+  set_time_limit(120s)
+  with_small_pages(() => check_all_or_nothing("add s a", reads: ["scan s"]))
+}
+
+test "so is one that splits a page of the real size" with scenarios {
+  set_time_limit(120s)
+  with_survey(() => {
+    write_file("a", numbered(0, 200))
+    check_all_or_nothing("add s a", reads: ["scan s"])
+  })
+}
+
+test "so is the batch that creates a store" with scenarios {
+  set_time_limit(120s)
+  with_survey(() => check_all_or_nothing("add t survey", reads: ["scan t"]))
+}
+
+// A later batch reuses the pages that the one before it freed, which is only safe if that one's
+// head can't be undone.
+test "through faults in two batches and a power loss, none is torn or lost" with scenarios {
+  set_time_limit(120s)
+  with_small_pages(() => {
+    token = stop_early("lookup s 000000000001 -n 1", numbered(1, 2))
+    (a, b) = simulate(() => (run_command("add s a"), run_command("add s b")))
+    power_loss()
+
+    stored = run_command("scan s")
+    has_a = stored.stdout.contains(numbered(8, 9))
+    has_b = stored.stdout.contains(numbered(18, 19))
+    expect (has_a or a.stdout.is_empty()) and (has_b or b.stdout.is_empty())
+
+    var added = numbered(0, 8)
+    if has_a { added += numbered(8, 18) }
+    if has_b { added += numbered(18, 22) }
+    expect stored == printed(added.lines().sorted_by(line => line[..17]).join("\n") + "\n")
+    expect run_command("resume s {token}") == printed(numbered(6, 7))
+  })
+}
+
+table Concurrent | arguments: Str {
+  add_a          | "add s a"
+  add_b          | "add s b"
+  scan           | "scan s"
+  create         | "add t a"
+  scan_new       | "scan t"
+}
+
+test "two commands at once act as if one ran after the other" (
+  first: Concurrent,
+  second: Concurrent,
+) with scenarios {
+  set_time_limit(120s)
+  with_small_pages(() => {
+    check_concurrent(first.arguments, second.arguments, reads: ["scan s", "scan t"])
   })
 }
