@@ -27,6 +27,10 @@ pub table WrongCursor | message: LogLine {
 // Stores all of the batch or none of it, and returns its number, counting from 1. It creates the
 // store if there isn't one. When it returns, the batch will survive a kill or a power loss.
 pub fn add(folder: Path, batch: [Observation], new_page_size: PageSize = default_page_size) -> Int {
+  // No page is written until this is the only writer, and the head that it builds on is durable.
+  claim before io.File.write_at(_, _, _) { io.lock(shared: false) returned _ }
+  claim before io.File.write_at(_, _, _) { io.save(durable: true) returned _ }
+
   io.make_folders(folder)
   _writer_lock = io.lock("{folder}/")
   (base, pages) = recover(folder, new_page_size)
@@ -37,6 +41,9 @@ pub fn add(folder: Path, batch: [Observation], new_page_size: PageSize = default
 pub type Snapshot { head: Head, pages: PageFile }
 
 pub fn open(folder: Path) -> Snapshot {
+  // The lock comes before the head is read, or a writer could reuse that head's pages in between.
+  claim before read_head(_) { io.File.lock returned _ }
+
   // This is asked first because a new store creates its file of pages before its head.
   has_head = io.exists("{folder}/head")
   file = io.open("{folder}/pages") catch io.Error { reason: :missing, .. } {
@@ -44,7 +51,6 @@ pub fn open(folder: Path) -> Snapshot {
     fail NoStore {}
   }
 
-  // The lock comes before the head is read, or a writer could reuse that head's pages in between.
   file.lock(shared: true)
   saved = read_head(folder) else fail NoStore {}
   if saved.batches == 0 { fail NoStore {} }  // Its first batch didn't commit.

@@ -161,3 +161,29 @@ test "an open snapshot keeps its pages while batches are added, and frees them w
   expect open("s").head.page_count == page_count
   expect open("s").list() == matching(numbered(0, 70), 0, 0)
 }
+
+fn is_committed(batch: [Observation]) -> Bool {
+  _ = add("s", batch) catch io.Error(_) { return false }
+  true
+}
+
+// The first fault can leave a head that reads back but isn't durable. If the next batch reused the
+// pages of the head before it, the power loss would bring back a tree that had been overwritten.
+test "a batch that fails, and then a power loss during the next, leave whole batches" {
+  set_time_limit(120s)
+  _ = add("s", numbered(0, 6), 68)
+
+  Fs.failing_changes = [each(0..26)]
+  has_second = is_committed(numbered(6, 9))
+  Fs.failing_changes = []
+
+  Disk.power_loss_after = each(0..28)
+  has_third = is_committed(numbered(9, 12))
+  Disk.restart(each(0..4))
+
+  stored = open("s").list()
+  var added = numbered(0, 6)
+  if has_second or stored.any(one => one.time == 6) { added += numbered(6, 9) }
+  if has_third or stored.any(one => one.time == 9) { added += numbered(9, 12) }
+  expect stored == matching(added, 0, 0)
+}
