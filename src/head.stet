@@ -19,6 +19,8 @@ pub data Head {
 
 Head is Bytes { is_saved = true }
 
+pub fn Head.committed_bytes(self) -> Int { @page_count * @page_size }
+
 pub fn Head.encode(self) -> List<u8> { checksummed.wrap(concat([magic, bytes.encode(self)])) }
 
 pub fn decode(saved: [u8]) -> Head? {

@@ -73,7 +73,11 @@ fn bit_width(key: Key) -> PrefixLength {
   if high != 0 { 64 + high.bit_width() } else { u64(key).bit_width() }
 }
 
-pub fn Prefix.last(self) -> Key { @first | trailing_mask(@length) }
+pub fn Prefix.last(self) -> Key {
+  claim result >= @first
+
+  @first | trailing_mask(@length)
+}
 
 pub fn Prefix.covers(self, key: Key) -> Bool { @first <= key <= @last() }
 

@@ -14,6 +14,7 @@ type Command =
   | lookup(store: cli.File, address: Text, Paging)  // print one address's observations
   | scan(store: cli.File, prefix: Text?, Paging)    // print those under aa:bb, aa:c0/10 or bits:101
   | resume(store: cli.File, cursor: Text, Paging)   // go on from where a --limit stopped
+  | check(store: cli.File)                          // verify every page, and print the store's size
 
 data Paging {
   limit: Size?,  // stop after N observations, and print a cursor if there are more
@@ -45,6 +46,7 @@ fn run(command: Command) {
     :lookup(folder, address, paging) => scan(folder.path(), read_address(address), paging)
     :scan(folder, prefix, paging) => scan(folder.path(), read_prefix(prefix else "bits:"), paging)
     :resume(folder, token, paging) => resume(folder.path(), read_cursor(token), paging)
+    :check(folder) => check(folder.path())
   }
 }
 
@@ -102,4 +104,13 @@ fn print_scan(snapshot: store.Snapshot, from: Cursor, paging: Paging) {
     rest = snapshot.scan(from, paging.limit, seen => print(notation.format_observation(seen)))
     if rest is some(next) { print("cursor {next.token()}\n") }
   })
+}
+
+fn check(folder: Path) {
+  summary = store.open(folder).verify()
+  Console.print("batches {summary.batches}")
+  Console.print("observations {summary.observations}")
+  Console.print("levels {summary.levels}")
+  Console.print("used-pages {summary.used_pages}")
+  Console.print("free-pages {summary.free_pages}")
 }

@@ -55,6 +55,14 @@ test "a lookup prints one address's observations in the order they were added" w
   })
 }
 
+test "a check prints the store's size" with scenarios {
+  with_survey(() => {
+    expect run_command("add s survey").exit_code == 0
+    expect run_command("check s")
+      == printed("batches 2\nobservations 8\nlevels 1\nused-pages 1\nfree-pages 1\n")
+  })
+}
+
 test "a batch with a bad line stores nothing" with scenarios {
   with_survey(() => {
     expect run_command("add s", input: "000000000001 1 1\n\n000000000002 1\n")
@@ -185,6 +193,7 @@ test "through faults in two batches and a power loss, none is torn or lost" with
     if has_b { added += numbered(18, 22) }
     expect stored == printed(added.lines().sorted_by(line => line[..17]).join("\n") + "\n")
     expect run_command("resume s {token}") == printed(numbered(6, 7))
+    expect run_command("check s").exit_code == 0
   })
 }
 

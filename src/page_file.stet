@@ -23,6 +23,12 @@ pub fn PageFile.reuse_all_but(edit self, is_live: [Bool]) { @space.keep_only(is_
 pub fn PageFile.capacity(self) -> Int { page.capacity(@page_size) }
 
 pub fn PageFile.read_leaf(self, link: Link) -> List<Record> {
+  claim if succeeds {
+    every i in 0..result.size {
+      link.prefix.covers(result[i].key) and every j in 0..i { result[j].key < result[i].key }
+    }
+  }
+
   records = page.decode_leaf(@read(link)) else fail damaged(link, "can't be decoded")
   if not is_leaf(records) or leaf_prefix(records) != link.prefix {
     fail damaged(link, "has keys out of place")
@@ -32,6 +38,14 @@ pub fn PageFile.read_leaf(self, link: Link) -> List<Record> {
 }
 
 pub fn PageFile.read_directory(self, link: Link) -> List<Link> {
+  claim if succeeds {
+    every i in 0..result.size {
+      link.prefix.covers(result[i].prefix.first)
+        and link.prefix.covers(result[i].prefix.last())
+        and every j in 0..i { result[j].prefix.last() < result[i].prefix.first }
+    }
+  }
+
   links = page.decode_directory(@read(link)) else fail damaged(link, "can't be decoded")
   if not is_directory(links) or directory_prefix(links) != link.prefix {
     fail damaged(link, "has links out of place")
@@ -40,6 +54,7 @@ pub fn PageFile.read_directory(self, link: Link) -> List<Link> {
   // This also rules out a cycle.
   if links.any(child => child.height >= link.height) { fail damaged(link, "links upward") }
 
+  proof links_are_apart(links)
   links
 }
 
@@ -82,6 +97,15 @@ fn is_leaf(records: [Record]) -> Bool {
 fn is_directory(links: [Link]) -> Bool {
   links.size >= 2
     and every i in 1..links.size { links[i - 1].prefix.last() < links[i].prefix.first }
+}
+
+proof fn links_are_apart(links: [Link]) {
+  require every i in 1..links.size { links[i - 1].prefix.last() < links[i].prefix.first }
+  claim every i in 0..links.size {
+    every j in 0..i { links[j].prefix.last() < links[i].prefix.first }
+  }
+
+  if links.size > 1 { links_are_apart(links[..links.size - 1]) }
 }
 
 fn PageFile.read(self, link: Link) -> List<u8> {

@@ -55,6 +55,7 @@ pub fn open(folder: Path) -> Snapshot {
   saved = read_head(folder) else fail NoStore {}
   if saved.batches == 0 { fail NoStore {} }  // Its first batch didn't commit.
 
+  check_size(file, saved)
   Snapshot { head: saved, pages: PageFile.new(take file, saved.page_size, saved.page_count) }
 }
 
@@ -71,19 +72,59 @@ pub fn Snapshot.scan<E>(
   limit: Size?,
   emit: fn(Observation) fails E,
 ) -> Cursor? {
+  // It passes on only what the cursor wants, in ascending order, and so nothing twice.
+  claim before emit_record(record, _) {
+    from.wants(record.key) and every emit_record(earlier, _) returned _ { earlier.key < record.key }
+  }
+
+  // The cursor that it returns wants none of those.
+  claim if succeeds and result is some(rest) {
+    every emit_record(earlier, _) returned _ { not rest.wants(earlier.key) }
+  }
+
   if from.store_id != @head.store_id { fail WrongCursor.other_store }
   if from.horizon > @head.observations { fail WrongCursor.later_state }
 
   var walk = tree.Walk.new(@head.root, from.first, from.last), emitted = 0
   while walk.next(@pages) is some(record) {
+    invariant every emit_record(earlier, _) returned _ { walk.is_past(earlier.key) }
+
     if not from.wants(record.key) { continue }
     if emitted == limit { return from.stopped_at(record.key) }
 
-    emit(observation_of(record))
+    emit_record(record, emit)
     emitted += 1
   }
 
   none
+}
+
+pub data Summary { batches: Int, observations: Int, levels: Int, used_pages: Int, free_pages: Int }
+
+// Reads every page of the tree, and fails unless it holds each committed observation just once.
+pub fn Snapshot.verify(self) -> Summary {
+  used_pages = tree.live_pages(@pages, @head.root).count(is_live => is_live)
+
+  everything = Prefix.new(0, 0)
+  var walk = tree.Walk.new(@head.root, everything.first, everything.last())
+  var is_seen = List.filled(@head.observations, false)
+  while walk.next(@pages) is some(record) {
+    serial = keys.serial_of(record.key)
+    if is_seen.get(serial) != false { fail Damaged { problem: "observation {serial} is extra" } }
+    is_seen[serial] = true
+  }
+
+  if is_seen.find(false) is some(serial) {
+    fail Damaged { problem: "observation {serial} is missing" }
+  }
+
+  Summary {
+    batches: @head.batches,
+    observations: @head.observations,
+    levels: if @head.root is some(root) { Int(root.height) + 1 } else { 0 },
+    used_pages,
+    free_pages: @head.page_count - used_pages,
+  }
 }
 
 // Returns the committed state, once it's safe to build on, however the last writer ended.
@@ -91,15 +132,14 @@ fn recover(folder: Path, new_page_size: PageSize) -> (Head, PageFile) {
   saved = read_head(folder)
   base = saved else Head { store_id: Random.bytes(8).load_le64(0), page_size: new_page_size }
   file = io.open_to_write("{folder}/pages")
-  committed_bytes = base.page_count * base.page_size
-  if file.size() < committed_bytes { fail Damaged { problem: "the file of pages is cut short" } }
+  check_size(file, base)
 
   // A head that can be read may not be durable yet, if its writer died or its sync failed. Until it
   // is, a power loss could bring back the one before, whose pages are about to be reused.
   save_head(folder, base)
 
   // Writing over an unfinished batch isn't enough, since a block whose sync failed can stay lost.
-  file.resize(committed_bytes)
+  file.resize(base.committed_bytes())
 
   // A reader may be in an older tree, whose pages this one no longer uses. Any reader that comes
   // after this test gets this tree or a later one.
@@ -108,6 +148,12 @@ fn recover(folder: Path, new_page_size: PageSize) -> (Head, PageFile) {
   if may_reuse { pages.reuse_all_but(tree.live_pages(pages, base.root)) }
 
   (base, pages)
+}
+
+fn check_size(pages: io.File, saved: Head) {
+  if pages.size() < saved.committed_bytes() {
+    fail Damaged { problem: "the file of pages is cut short" }
+  }
 }
 
 fn has_readers(pages: io.File) -> Bool {
@@ -162,6 +208,10 @@ fn records_of(batch: [Observation], first_serial: Serial) -> List<Record> {
   records
 }
 
-fn observation_of(record: Record) -> Observation {
-  Observation { address: keys.address_of(record.key), time: record.time, signal: record.signal }
+fn emit_record<E>(record: Record, emit: fn(Observation) fails E) {
+  emit(Observation {
+    address: keys.address_of(record.key),
+    time: record.time,
+    signal: record.signal,
+  })
 }

@@ -26,7 +26,8 @@ fn prefix(pattern: Int, bits: Int) -> Prefix { Prefix.new(keys.key_of(pattern, 0
 
 fn Snapshot.list(self, pattern: Int = 0, bits: Int = 0) -> List<Observation> {
   var found = List<Observation>()
-  expect @scan(@begin(prefix(pattern, bits)), none, one => found.push(one)) is none
+  rest = @scan(@begin(prefix(pattern, bits)), none, one => found.push(one))
+  expect rest is none
   found
 }
 
@@ -41,6 +42,7 @@ test "a scan agrees with a plain list" (
     expect add("s", batch_of(heard), size.bytes) == index + 1
     added.append(batch_of(heard))
     expect open("s").list(probe.address(), bits) == matching(added, probe.address(), bits)
+    expect open("s").verify().observations == added.size
   }
 }
 
@@ -67,9 +69,10 @@ test "pages whose head is lost or damaged aren't taken for an empty store" {
   expect io.read("s/pages") == pages
 }
 
-test "nothing is added to a file of pages that's cut short" {
+test "a file of pages that's cut short is neither read nor added to" {
   _ = add("s", numbered(0, 9), 68)
   io.open_to_write("s/pages").resize(100)
+  expect open("s") fails Damaged { problem: "the file of pages is cut short" }
   expect add("s", []) fails Damaged { problem: "the file of pages is cut short" }
 }
 
@@ -186,4 +189,33 @@ test "a batch that fails, and then a power loss during the next, leave whole bat
   if has_second or stored.any(one => one.time == 6) { added += numbered(6, 9) }
   if has_third or stored.any(one => one.time == 9) { added += numbered(9, 12) }
   expect stored == matching(added, 0, 0)
+}
+
+test "a check notices a tree with more or fewer observations than its head counts" {
+  _ = add("s", numbered(0, 6), 68)
+  saved = open("s").head
+  save_head("s", Head { ..saved, observations: 7 })
+  expect open("s").verify() fails Damaged { problem: "observation 6 is missing" }
+  save_head("s", Head { ..saved, observations: 5 })
+  expect open("s").verify() fails Damaged { problem: "observation 5 is extra" }
+}
+
+fn verified_count() -> Int { open("s").verify().observations }
+
+test "a damaged byte anywhere gives an error or the right answer, and a check agrees" {
+  _ = add("s", numbered(0, 7), 68)
+  _ = add("s", numbered(7, 9))
+  name = each("head", "pages")
+  var contents = io.read("s/{name}")
+  contents[each(0..contents.size)] ^= 0x04
+  io.save("s/{name}", contents)
+
+  found = open("s").list() catch Damaged(_) {
+    expect verified_count() fails Damaged { .. }
+    return
+  }
+
+  // The byte was in a free page.
+  expect found == matching(numbered(0, 9), 0, 0)
+  expect verified_count() == 9
 }

@@ -22,14 +22,44 @@ pub type Walk {
   pending: List<Link>,      // the subtrees that are left, with the next one last
   leaf: List<Record> = [],  // the rest of the current leaf, with the next record last
 }
+  claim every i in 0..@leaf.size {
+    every j in 0..i { @leaf[i].key < @leaf[j].key }
+  }
+  claim every i in 0..@pending.size {
+    every j in 0..i { @pending[i].prefix.last() < @pending[j].prefix.first }
+  }
+  claim every record in @leaf {
+    every link in @pending { record.key < link.prefix.first }
+  }
+
+// Says whether all that the walk has left is above this key.
+pub spec fn Walk.is_past(self, key: Key) -> Bool {
+  (every record in @leaf { key < record.key })
+    and every link in @pending { key < link.prefix.first }
+}
 
 pub fn Walk.new(root: Link?, first: Key, last: Key) -> Walk {
   Walk { first, last, pending: as_list(root) }
 }
 
 pub fn Walk.next(edit self, pages: PageFile) -> Record? {
+  // Whatever the file holds, each key is above all of those before it.
+  claim if succeeds and result is some(record) {
+    @is_past(record.key) and every key: Key {
+      if (old self).is_past(key) { key < record.key }
+    }
+  }
+
   loop {
+    invariant every key: Key {
+      if (old self).is_past(key) { @is_past(key) }
+    }
+
     while @leaf.pop() is some(record) {
+      invariant every key: Key {
+        if (old self).is_past(key) { @is_past(key) }
+      }
+
       if @first <= record.key <= @last { return record }
     }
 
