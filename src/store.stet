@@ -38,7 +38,7 @@ pub fn add(folder: Path, batch: [Observation], new_page_size: PageSize = default
 }
 
 // The store as of one commit. Batches that are added later don't change it.
-pub type Snapshot { head: Head, pages: PageFile }
+pub type Snapshot { folder: Path, head: Head, pages: PageFile }
 
 pub fn open(folder: Path) -> Snapshot {
   // The lock comes before the head is read, or a writer could reuse that head's pages in between.
@@ -56,7 +56,8 @@ pub fn open(folder: Path) -> Snapshot {
   if saved.batches == 0 { fail NoStore {} }  // Its first batch didn't commit.
 
   check_size(file, saved)
-  Snapshot { head: saved, pages: PageFile.new(take file, saved.page_size, saved.page_count) }
+  pages = PageFile.new(take file, saved.page_size, saved.page_count)
+  Snapshot { folder, head: saved, pages }
 }
 
 // Returns a cursor for the observations that are here now and whose addresses have this prefix.
@@ -90,7 +91,11 @@ pub fn Snapshot.scan<E>(
     invariant every emit_record(earlier, _) returned _ { walk.is_past(earlier.key) }
 
     if not from.wants(record.key) { continue }
-    if emitted == limit { return from.stopped_at(record.key) }
+    if emitted == limit {
+      // The cursor counts on this head, whose writer may have died before it was durable.
+      io.sync_parent("{@folder}/head")
+      return from.stopped_at(record.key)
+    }
 
     emit_record(record, emit)
     emitted += 1

@@ -191,6 +191,22 @@ test "a batch that fails, and then a power loss during the next, leave whole bat
   expect stored == matching(added, 0, 0)
 }
 
+test "a cursor outlasts a power loss, even if the batch before it failed at its last sync" {
+  _ = add("s", numbered(0, 6), 68)
+  Fs.failing_changes = [each(0..26)]
+  _ = is_committed(numbered(6, 9))
+  Fs.failing_changes = []
+
+  expected = open("s").list()
+  var found = List<Observation>()
+  token =
+    resume(open("s").begin(prefix(0, 0)).token(), 2, edit found) else panic("the scan ended early")
+
+  Disk.restart(each(0..4))
+  expect resume(token, none, edit found) is none
+  expect found == expected
+}
+
 test "a check notices a tree with more or fewer observations than its head counts" {
   _ = add("s", numbered(0, 6), 68)
   saved = open("s").head
