@@ -24,12 +24,14 @@ Command is cli.Cli
 Paging is cli.Cli { limit as "-n --limit N" }
 
 type BadInput { message: LogLine }
+type Unreported { batch: Int, cause: io.Error }
 
 fn main() -> u8 {
   command = cli.read<Command>("apradix") catch e { return cli.report(e) }
   run(command) catch failure {
     return match failure {
       io.Error(e) => io.report(1, "apradix: {e}")
+      Unreported(e) => io.report(0, "apradix: committed batch {e.batch}, but {e.cause}")
       store.NoStore(_) => io.report(1, "apradix: there's no store in that folder")
       BadInput(e) => io.report(2, "apradix: {e.message}")
       store.WrongCursor(e) => io.report(2, "apradix: {e.message}")
@@ -57,7 +59,10 @@ fn add(folder: Path, file: Path?) {
 
   batch = read_batch(file)
   number = store.add(folder, batch)
-  io.write_stdout("committed batch {number}: {batch.size} added\n")
+  io.write_stdout("committed batch {number}: {batch.size} added\n") catch e {
+    // Otherwise the user would add the batch again.
+    fail Unreported { batch: number, cause: e }
+  }
 }
 
 fn read_batch(file: Path?) -> List<Observation> {

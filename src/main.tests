@@ -88,6 +88,15 @@ test "each kind of failure has its exit code" with scenarios {
   })
 }
 
+test "a batch that's committed doesn't look failed because its report was lost" with scenarios {
+  with_survey(() => {
+    process = start_command("add s survey")
+    process.close_output()
+    expect process.wait_for_exit(1m) == 0
+    expect process.stderr().starts_with("apradix: committed batch 2, but ")
+  })
+}
+
 test "a reader that goes away ends the scan with 141" with scenarios {
   with_survey(() => {
     process = start_command("scan s")
