@@ -18,3 +18,20 @@
    however the pages have split since, and wherever the scan stopped.
 5. Runs at the same time never lose each other's batches, and a scan never sees part of one.
 6. A damaged file or cursor gets an error, and never a wrong answer.
+
+## Other rules
+
+- An address is 12 hex digits in either case, with `:` or `-` after each pair or with no separators.
+  It's printed in lower case with colons.
+- In a prefix such as `ff/3`, the bits past the length are ignored, and a length beyond the digits
+  given is refused.
+- Blank lines in a batch are skipped. An empty batch commits, and gets a number.
+- A lookup or a scan that finds nothing prints nothing, and exits with 0.
+- `--limit 0` prints only a cursor, which fixes the start of a scan for later.
+- A cursor is refused by another store, and by a copy of its own with fewer observations than it
+  began with. A copy of a store counts as the same store.
+- If `add` commits but can't print, it says so on standard error and exits with 0.
+- A scan that meets a damaged page has already printed the observations before it. It then exits
+  with 3, and prints no cursor.
+- The file of pages never shrinks, and while a reader is open each batch grows it. It holds at most
+  2^32 pages, which is 16 TiB.
