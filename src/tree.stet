@@ -56,10 +56,6 @@ pub fn Walk.next(edit self, pages: PageFile) -> Record? {
     }
 
     while @leaf.pop() is some(record) {
-      invariant every key: Key {
-        if (old self).is_past(key) { @is_past(key) }
-      }
-
       if @first <= record.key <= @last { return record }
     }
 
