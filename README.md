@@ -57,11 +57,11 @@ up to 80 bytes an observation. Each batch also reads the tree's directory pages,
 ## What's proved
 
 - A prefix covers just the keys that begin with its bits.
-- A scan passes on only records that match its prefix and were there when it began. They come in
-  address order and none comes twice, whatever the file holds. That it leaves none out is only
-  tested.
-- The cursor that a scan hands back excludes all that the scan passed on, and all later batches. It
-  still includes every match from the place where it stopped, and it reads back from its text.
+- A scan passes on only records that match its prefix and are numbered below the store's count when
+  it began. They come in address order and none comes twice, whatever the file holds. That it leaves
+  none out, and that each batch takes the next serial numbers, is only tested.
+- The cursor that a scan hands back excludes all that the scan passed on, and covers just the scan's
+  matches from the place where it stopped. It reads back unchanged from its text.
 - The head is replaced only after the new pages are synced, and a batch is reported only after that.
 - A page is written only where the allocator has no page in use. Finding the pages that are in use,
   by walking the tree, is only tested.

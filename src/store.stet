@@ -30,6 +30,7 @@ pub fn add(folder: Path, batch: [Observation], new_page_size: PageSize = default
   // No page is written until this is the only writer, and the head that it builds on is durable.
   claim before io.File.write_at(_, _, _) { io.lock(shared: false) returned _ }
   claim before io.File.write_at(_, _, _) { io.save(durable: true) returned _ }
+  claim if succeeds { commit returned _ }
 
   io.make_folders(folder)
   _writer_lock = io.lock("{folder}/")
@@ -62,6 +63,10 @@ pub fn open(folder: Path) -> Snapshot {
 
 // Returns a cursor for the observations that are here now and whose addresses have this prefix.
 pub fn Snapshot.begin(self, prefix: Prefix) -> Cursor {
+  claim every key: keys.Key {
+    result.wants(key) == (prefix.covers(key) and keys.serial_of(key) < @head.observations)
+  }
+
   cursor.begin(@head.store_id, prefix, @head.observations)
 }
 
@@ -78,7 +83,11 @@ pub fn Snapshot.scan<E>(
     from.wants(record.key) and every emit_record(earlier, _) returned _ { earlier.key < record.key }
   }
 
-  // The cursor that it returns wants none of those.
+  // The cursor that it returns wants none of those, and all the rest from where it stopped.
+  claim if succeeds and result is some(rest) {
+    every key: keys.Key { rest.wants(key) == (from.wants(key) and key >= rest.first) }
+  }
+
   claim if succeeds and result is some(rest) {
     every emit_record(earlier, _) returned _ { not rest.wants(earlier.key) }
   }
