@@ -137,6 +137,21 @@ test "a cursor keeps to its lookup or its prefix" with scenarios {
   })
 }
 
+test "the first address and the last are printed like any other" with scenarios {
+  with_survey(() => {
+    lowest = "00:00:00:00:00:00 -9223372036854775808 -32768\n"
+    highest = "ff:ff:ff:ff:ff:ff 9223372036854775807 32767\n"
+    expect run_command("add s", input: highest + lowest + highest).exit_code == 0
+    expect run_command("scan s") == printed(lowest + rows(0, 4) + highest + highest)
+    expect run_command("lookup s 000000000000") == printed(lowest)
+
+    for command in ["lookup s ffffffffffff", "scan s ff", "scan s bits:11111"] {
+      token = stop_early("{command} -n 1", highest)
+      expect run_command("resume s {token}") == printed(highest)
+    }
+  })
+}
+
 test "a cursor that's damaged or from elsewhere is refused" with scenarios {
   with_survey(() => {
     token = stop_early("scan s -n 1", rows(0, 1))

@@ -127,6 +127,22 @@ test "a cursor inside a run of identical observations survives the splitting of 
   expect found == List.filled(5, same)
 }
 
+test "a scan reaches both ends of the address range, under any prefix and from any cursor" {
+  top = 0xffff_ffff_ffff
+  addresses = [top, 0, top - 1, top, 1, 0, top, 0]
+  added = List.filled_by(8, time => Observation { address: addresses[time], time, signal: -1 })
+  _ = add("s", added, 46)
+
+  pattern = each(0, top)
+  bits = each(0, 1, 47, 48)
+  var found = List<Observation>()
+  if resume(open("s").begin(prefix(pattern, bits)).token(), each(0..=8), edit found) is some(rest) {
+    expect resume(rest, none, edit found) is none
+  }
+
+  expect found == matching(added, pattern, bits)
+}
+
 test "a cursor is refused by another store, and by an older copy of its own" {
   _ = add("s", numbered(0, 3))
   older = open("s")
