@@ -238,3 +238,64 @@ test "two commands at once act as if one ran after the other" (
     check_concurrent(first.arguments, second.arguments, reads: ["scan s", "scan t"])
   })
 }
+
+// The built program saved this store and these cursors, in format 1. People have others like them,
+// so never make them again: if these tests fail, it's the program that has to change.
+//
+// The store is `saved_line` 0 to 149 in one batch, and 150 to 199 in another. It has a directory,
+// two leaves and a free page. Both cursors were saved between the batches.
+const saved_head: [u8] = embed "golden/head"
+const saved_pages: [u8] = embed "golden/pages"
+
+// From `scan s -n 70`.
+const saved_scan_cursor = "84c090929af8bbfeff621bffffff7f1f340000000000ffff1896621bffffffff1fffffff"
+  + "ffffffffff1ff049569b6ede96d3904491ad"
+
+// From `lookup s f0:9f:c2:80:00:01 -n 28`.
+const saved_lookup_cursor = "84c090929af8bbfeff621b80c29ff01e8f0000000000011896621b80c29ff01effffff"
+  + "ffffff011ff049569b6ede96d342ef4b8e"
+
+const saved_addresses = [
+  "00:00:00:00:00:00",
+  "00:1a:2b:3c:4d:5e",
+  "7f:ff:ff:ff:ff:ff",
+  "f0:9f:c2:80:00:01",
+  "ff:ff:ff:ff:ff:ff",
+]
+
+fn saved_line(index: Int) -> Text {
+  "{saved_addresses[index % 5]} {1_700_000_000 + index} {-(index % 100)}\n"
+}
+
+// Returns the first `count` of those lines, in the order that a scan prints them.
+fn saved_rows(count: Int) -> List<Text> {
+  List.filled_by(count, saved_line).sorted_by(line => line[..17])
+}
+
+fn with_saved_store(scene: fn()) {
+  scenarios.run(main, autostart: false, () => {
+    write_file("s/head", saved_head)
+    write_file("s/pages", saved_pages)
+    scene()
+  })
+}
+
+test "a store that was saved in format 1 still reads, and takes another batch" with scenarios {
+  with_saved_store(() => {
+    expect run_command("scan s") == printed(saved_rows(200).join(""))
+    expect run_command("check s")
+      == printed("batches 2\nobservations 200\nlevels 2\nused-pages 3\nfree-pages 1\n")
+
+    more = List.filled_by(10, index => saved_line(200 + index)).join("")
+    expect run_command("add s", input: more) == printed("committed batch 3: 10 added\n")
+    expect run_command("scan s") == printed(saved_rows(210).join(""))
+  })
+}
+
+test "cursors that were saved in format 1 still resume where they stopped" with scenarios {
+  with_saved_store(() => {
+    expect run_command("resume s {saved_scan_cursor}") == printed(saved_rows(150)[70..].join(""))
+    expect run_command("resume s {saved_lookup_cursor}")
+      == printed(saved_line(143) + saved_line(148))
+  })
+}
