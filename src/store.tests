@@ -234,6 +234,30 @@ test "a check notices a tree with more or fewer observations than its head count
 
 fn verified_count() -> Int { open("s").verify().observations }
 
+// Makes a store of two leaves, in pages 0 and 1, and then commits a root whose second link leads to
+// this page. Every checksum on the way to that link is good.
+fn store_with_second_link_to(page: u32) {
+  _ = add("s", numbered(0, 4), 68)
+  saved = open("s").head
+  var pages = PageFile.new(io.open_to_write("s/pages"), saved.page_size, saved.page_count)
+  [first, second] = pages.read_directory(saved.root else panic("the store is empty"))
+    else panic("the root doesn't have two links")
+
+  root = pages.write_directory([first, Link { ..second, page }])
+  save_head("s", Head { ..saved, root, page_count: pages.page_count() })
+}
+
+// Such a tree has lost its link to page 1, which a batch would take to be free and write over.
+test "a tree that links a page twice, or past its end, fails a check and isn't added to" {
+  (page, problem) = each((u32(0), "page 0 is linked twice"), (4, "page 4 was never committed"))
+  store_with_second_link_to(page)
+  before = (io.read("s/head"), io.read("s/pages"))
+
+  expect verified_count() fails Damaged(e) and "{e.problem}" == problem
+  expect add("s", numbered(5, 6)) fails Damaged(e) and "{e.problem}" == problem
+  expect (io.read("s/head"), io.read("s/pages")) == before
+}
+
 test "a damaged byte anywhere gives an error or the right answer, and a check agrees" {
   _ = add("s", numbered(0, 7), 68)
   _ = add("s", numbered(7, 9))
