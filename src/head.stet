@@ -28,4 +28,6 @@ pub fn decode(saved: [u8]) -> Head? {
   bytes.try_decode<Head>(try payload.strip_prefix(magic))
 }
 
+pub proof fn a_head_reads_back(head: Head) { claim decode(head.encode()) == head }
+
 test "a head reads back as it was written" (head: Head) { expect decode(head.encode()) == head }

@@ -25,23 +25,42 @@ pub fn capacity(size: PageSize) -> Int { (size - count_bytes) / slot_bytes }
 pub fn encode_leaf(records: [Record], size: PageSize) -> List<u8> {
   require records.size <= capacity(size)
   claim result.size == size
+  claim decode_leaf(result) == records
 
   var page = blank_page(records.size, size)
-  for index, record in records { store_record(edit page[slot_at(index)..], record) }
+  for index, record in records {
+    invariant page.size == size and slot_count(page) == records.size
+    invariant every i in 0..index { load_record(page[slot_at(i)..]) == records[i] }
+
+    store_record(edit page[slot_at(index)..], record)
+  }
+
   page
 }
 
 pub fn encode_directory(links: [Link], size: PageSize) -> List<u8> {
   require links.size <= capacity(size)
   claim result.size == size
+  claim decode_directory(result) == links
 
   var page = blank_page(links.size, size)
-  for index, link in links { store_link(edit page[slot_at(index)..], link) }
+  for index, link in links {
+    invariant page.size == size and slot_count(page) == links.size
+    invariant every i in 0..index { load_link(page[slot_at(i)..]) == links[i] }
+
+    store_link(edit page[slot_at(index)..], link)
+  }
+
   page
 }
 
 pub fn decode_leaf(page: [u8]) -> List<Record>? {
   claim never panics
+  claim if slot_count(page) is some(count) {
+    result is some(records)
+      and records.size == count
+      and every i in 0..count { records[i] == load_record(page[slot_at(i)..]) }
+  }
 
   count = try slot_count(page)
   var records = List<Record>()
@@ -51,6 +70,12 @@ pub fn decode_leaf(page: [u8]) -> List<Record>? {
 
 pub fn decode_directory(page: [u8]) -> List<Link>? {
   claim never panics
+  claim if slot_count(page) is some(count)
+      and every i in 0..count { load_link(page[slot_at(i)..]) is not none } {
+    result is some(links)
+      and links.size == count
+      and every i in 0..count { links[i] == load_link(page[slot_at(i)..]) }
+  }
 
   count = try slot_count(page)
   var links = List<Link>()
@@ -73,6 +98,7 @@ fn slot_count(page: [u8]) -> Int? {
 
 fn store_record(edit slot: [u8], record: Record) {
   require slot.size >= slot_bytes
+  claim load_record(slot) == record
 
   store_key(edit slot, record.key)
   slot.store_be64(12, u64.wrap(record.time))
@@ -91,6 +117,7 @@ fn load_record(slot: [u8]) -> Record {
 
 fn store_link(edit slot: [u8], link: Link) {
   require slot.size >= slot_bytes
+  claim load_link(slot) == link
 
   store_key(edit slot, link.prefix.first)
   slot[12] = u8(link.prefix.length)
@@ -111,6 +138,8 @@ fn load_link(slot: [u8]) -> Link? {
 }
 
 fn store_key(edit slot: [u8], key: Key) {
+  claim load_key(slot) == key
+
   slot.store_be64(0, u64(key >> 32))
   slot.store_be32(8, u32(key & 0xffff_ffff))
 }
