@@ -2,6 +2,7 @@
 // to an unused page, and returns a new link.
 import crc
 import io
+import ./image { Image }
 import ./keys { Prefix }
 import ./page { Link, PageSize, Record }
 import ./space { PageCount, Space }
@@ -13,6 +14,11 @@ pub type PageFile { file: io.File, pub readonly page_size: PageSize, space: Spac
 
 pub fn PageFile.new(take file: io.File, page_size: PageSize, page_count: PageCount) -> PageFile {
   PageFile { file, page_size, space: Space.new(page_count) }
+}
+
+// Says whether the image could be this file, going by what has been read.
+pub spec fn PageFile.reads_as(self, image: Image) -> Bool {
+  image.page_size == @page_size and image.agrees_with_reads()
 }
 
 pub fn PageFile.page_count(self) -> PageCount { @space.page_count }
@@ -27,6 +33,10 @@ pub fn PageFile.read_leaf(self, link: Link) -> List<Record> {
     every i in 0..result.size {
       link.prefix.covers(result[i].key) and every j in 0..i { result[j].key < result[i].key }
     }
+  }
+
+  claim every image: Image {
+    if succeeds and @reads_as(image) { result == image.leaf(link) }
   }
 
   records = page.decode_leaf(@read(link)) else fail damaged(link, "can't be decoded")
@@ -44,6 +54,14 @@ pub fn PageFile.read_directory(self, link: Link) -> List<Link> {
         and link.prefix.covers(result[i].prefix.last())
         and every j in 0..i { result[j].prefix.last() < result[i].prefix.first }
     }
+  }
+
+  claim if succeeds {
+    every child in result { child.height < link.height }
+  }
+
+  claim every image: Image {
+    if succeeds and @reads_as(image) { result == image.directory(link) }
   }
 
   links = page.decode_directory(@read(link)) else fail damaged(link, "can't be decoded")
@@ -110,6 +128,9 @@ proof fn links_are_apart(links: [Link]) {
 
 fn PageFile.read(self, link: Link) -> List<u8> {
   claim if succeeds { crc.crc32c(0, result) == link.checksum }
+  claim every image: Image {
+    if succeeds and @reads_as(image) { result == image.page(link.page) }
+  }
 
   if link.page >= @page_count() { fail damaged(link, "was never committed") }
   contents =

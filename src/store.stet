@@ -9,6 +9,7 @@
 import io
 import ./cursor { Cursor }
 import ./head { Head }
+import ./image { Image }
 import ./keys { Prefix, Serial }
 import ./observation { Observation }
 import ./page { Link, PageSize, Record }
@@ -92,12 +93,52 @@ pub fn Snapshot.scan<E>(
     every emit_record(earlier, _) returned _ { not rest.wants(earlier.key) }
   }
 
+  // It makes nothing up, and each stored record that's wanted is passed on or left to that cursor.
+  claim before emit_record(record, _) {
+    every image: Image {
+      if @pages.reads_as(image) { image.tree_holds(@head.root, record) }
+    }
+  }
+
+  claim every image: Image {
+    every record: Record {
+      if succeeds
+          and @pages.reads_as(image)
+          and image.tree_holds(@head.root, record)
+          and from.wants(record.key) {
+        emit_record(record) returned _ or (result is some(rest) and rest.wants(record.key))
+      }
+    }
+  }
+
+  // It stops early only at its limit, and never goes past it.
+  claim if succeeds and result is not none { emit_record.calls.size == limit }
+  claim if succeeds and limit is some(most) { emit_record.calls.size <= most }
+
   if from.store_id != @head.store_id { fail WrongCursor.other_store }
   if from.horizon > @head.observations { fail WrongCursor.later_state }
 
   var walk = tree.Walk.new(@head.root, from.first, from.last), emitted = 0
   while walk.next(@pages) is some(record) {
     invariant every emit_record(earlier, _) returned _ { walk.is_past(earlier.key) }
+    invariant emit_record.calls.size == emitted and if limit is some(most) { emitted <= most }
+    invariant every image: Image {
+      every stored: Record {
+        if @pages.reads_as(image) and walk.has_left(image, stored) {
+          image.tree_holds(@head.root, stored)
+        }
+      }
+    }
+
+    invariant every image: Image {
+      every stored: Record {
+        if @pages.reads_as(image)
+            and image.tree_holds(@head.root, stored)
+            and from.wants(stored.key) {
+          emit_record(stored) returned _ or walk.has_left(image, stored)
+        }
+      }
+    }
 
     if not from.wants(record.key) { continue }
     if emitted == limit {

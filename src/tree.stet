@@ -4,6 +4,7 @@
 // they differ. A directory holds a piece of the tree above the leaves, as the sorted list of the
 // links that leave that piece. Its branches needn't be stored, since the links' prefixes give them.
 // A full directory splits at a branch too, and the branch moves up to the directory above.
+import ./image { Image }
 import ./keys { BitIndex, Key, Prefix, has_bit }
 import ./page { Link, Record }
 import ./page_file { PageFile, directory_prefix, height_above }
@@ -38,7 +39,19 @@ pub spec fn Walk.is_past(self, key: Key) -> Bool {
     and every link in @pending { key < link.prefix.first }
 }
 
+// Says whether the walk has yet to return this record.
+pub spec fn Walk.has_left(self, image: Image, record: Record) -> Bool {
+  @first <= record.key <= @last and (@leaf.has(record) or image.any_holds(@pending, record))
+}
+
 pub fn Walk.new(root: Link?, first: Key, last: Key) -> Walk {
+  claim every image: Image {
+    every record: Record {
+      result.has_left(image, record)
+        == (first <= record.key <= last and image.tree_holds(root, record))
+    }
+  }
+
   Walk { first, last, pending: as_list(root) }
 }
 
@@ -50,7 +63,25 @@ pub fn Walk.next(edit self, pages: PageFile) -> Record? {
     }
   }
 
+  // It takes just the record that it returns from those that are left, and ends only when none is.
+  claim every image: Image {
+    every record: Record {
+      if succeeds and pages.reads_as(image) {
+        (old self).has_left(image, record)
+          == (result is some(next) and (record == next or @has_left(image, record)))
+      }
+    }
+  }
+
   loop {
+    invariant every image: Image {
+      every record: Record {
+        if pages.reads_as(image) {
+          @has_left(image, record) == (old self).has_left(image, record)
+        }
+      }
+    }
+
     invariant every key: Key {
       if (old self).is_past(key) { @is_past(key) }
     }
