@@ -14,6 +14,11 @@ pub spec fn Image.agrees_with_reads(self) -> Bool {
   }
 }
 
+// Says whether each write so far put there what the image has.
+pub spec fn Image.agrees_with_writes(self) -> Bool {
+  every io.File.write_at(_, at, written) returned _ { appears_at(@bytes, written, at) }
+}
+
 pub spec fn Image.page(self, number: u32) -> [u8] {
   opaque
 

@@ -21,6 +21,12 @@ pub spec fn PageFile.reads_as(self, image: Image) -> Bool {
   image.page_size == @page_size and image.agrees_with_reads()
 }
 
+// The same, going by what has been written too. The file as a batch leaves it is such an image,
+// since a batch writes over no page that it reads, and writes none twice.
+pub spec fn PageFile.ends_as(self, image: Image) -> Bool {
+  @reads_as(image) and image.agrees_with_writes()
+}
+
 pub fn PageFile.page_count(self) -> PageCount { @space.page_count }
 
 // Lets later writes go to the pages that aren't live.
@@ -78,13 +84,38 @@ pub fn PageFile.read_directory(self, link: Link) -> List<Link> {
 
 pub fn PageFile.write_leaf(edit self, records: [Record]) -> Link {
   require is_leaf(records)
+  claim if succeeds {
+    result.height == 0 and every record in records { result.prefix.covers(record.key) }
+  }
+
+  claim every image: Image {
+    if succeeds and @ends_as(image) { image.leaf(result) == records }
+  }
+
+  claim every image: Image {
+    every record: Record {
+      if succeeds and @ends_as(image) { image.holds(result, record) == records.has(record) }
+    }
+  }
 
   @write(page.encode_leaf(records, @page_size), leaf_prefix(records), 0)
 }
 
 pub fn PageFile.write_directory(edit self, links: [Link]) -> Link {
   require is_directory(links)
+  claim every image: Image {
+    if succeeds and @ends_as(image) { image.directory(result) == links }
+  }
 
+  claim every image: Image {
+    every record: Record {
+      if succeeds and @ends_as(image) {
+        image.holds(result, record) == image.any_holds(links, record)
+      }
+    }
+  }
+
+  proof links_are_apart(links)
   @write(page.encode_directory(links, @page_size), directory_prefix(links), height_above(links))
 }
 
@@ -103,6 +134,8 @@ pub fn directory_prefix(links: [Link]) -> Prefix {
 
 // Returns the height of a directory that holds these links.
 pub fn height_above(links: [Link]) -> u8 {
+  claim every link in links { link.height < result }
+
   var height: u8 = 0
   for link in links { height = max(height, link.height + 1) }
   height
@@ -148,6 +181,10 @@ fn PageFile.write(edit self, contents: [u8], prefix: Prefix, height: u8) -> Link
     written.size == old @page_size and any number: u32 {
       at == number * old @page_size and not (old @space).is_used(number)
     }
+  }
+
+  claim every image: Image {
+    if succeeds and @ends_as(image) { image.page(result.page) == contents }
   }
 
   number = @space.allocate() else fail @file.error(:too_large)

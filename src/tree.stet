@@ -12,6 +12,15 @@ import ./page_file { PageFile, directory_prefix, height_above }
 // Returns the root of a tree that also has these records, which are in order and have new keys.
 // It writes a new copy of each page that changes, so the old root still leads to the old tree.
 pub fn insert(edit pages: PageFile, root: Link?, records: [Record]) -> Link? {
+  // The new tree holds all that the old one did, and these records, and nothing else.
+  claim every image: Image {
+    every record: Record {
+      if succeeds and pages.ends_as(image) {
+        image.tree_holds(result, record) == (image.tree_holds(root, record) or records.has(record))
+      }
+    }
+  }
+
   links = merge(edit pages, as_list(root), records)
   if links.is_empty() { none } else { seal(edit pages, links) }
 }
@@ -131,6 +140,15 @@ fn as_list(root: Link?) -> List<Link> {
 // Adds the records to the subtree that the links make up. Returns the links of the new subtree,
 // which fit in one directory. They're left unwritten, since the caller may put more beside them.
 fn merge(edit pages: PageFile, links: [Link], records: [Record]) -> List<Link> {
+  claim pages.page_size == old pages.page_size
+  claim every image: Image {
+    every record: Record {
+      if succeeds and pages.ends_as(image) {
+        image.any_holds(result, record) == (image.any_holds(links, record) or records.has(record))
+      }
+    }
+  }
+
   if records.is_empty() { return copy links }
   if links.is_empty() and records.size <= pages.capacity() {
     // allow(slow-guard): checking a page's order costs little beside writing it
@@ -168,6 +186,15 @@ fn branch_bit(links: [Link], records: [Record]) -> BitIndex {
 // Joins the two sides of a branch. The lower side goes into a page of its own, which makes room
 // without making the tree higher. Only if the two still don't fit does the branch move up a level.
 fn join(edit pages: PageFile, take zeros: List<Link>, take ones: List<Link>) -> List<Link> {
+  claim every image: Image {
+    every record: Record {
+      if succeeds and pages.ends_as(image) {
+        image.any_holds(result, record)
+          == (image.any_holds(zeros, record) or image.any_holds(ones, record))
+      }
+    }
+  }
+
   if height_above(zeros) < height_above(ones) {
     zeros = [seal(edit pages, zeros)]
   } else if height_above(ones) < height_above(zeros) {
@@ -181,11 +208,23 @@ fn join(edit pages: PageFile, take zeros: List<Link>, take ones: List<Link>) -> 
 
 // Returns one link that stands for all of these.
 fn seal(edit pages: PageFile, links: [Link]) -> Link {
+  claim every image: Image {
+    every record: Record {
+      if succeeds and pages.ends_as(image) {
+        image.holds(result, record) == image.any_holds(links, record)
+      }
+    }
+  }
+
   // allow(slow-guard): checking a page's order costs little beside writing it
   if links is [link] { link } else { pages.write_directory(links) }
 }
 
 fn interleave(take stored: List<Record>, added: [Record]) -> List<Record> {
+  claim every record: Record {
+    result.has(record) == (stored.has(record) or added.has(record))
+  }
+
   stored.extend(added)
   stored.sort_by(record => record.key)
   stored
