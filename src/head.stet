@@ -19,6 +19,10 @@ pub data Head {
 
 Head is Bytes { is_saved = true }
 
+pub spec fn Head.is_new(self) -> Bool {
+  @page_count == 0 and @root is none and @batches == 0 and @observations == 0
+}
+
 pub fn Head.committed_bytes(self) -> Int { @page_count * @page_size }
 
 pub fn Head.encode(self) -> List<u8> { checksummed.wrap(concat([magic, bytes.encode(self)])) }

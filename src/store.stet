@@ -33,6 +33,16 @@ pub fn add(folder: Path, batch: [Observation], new_page_size: PageSize = default
   claim before io.File.write_at(_, _, _) { io.save(durable: true) returned _ }
   claim if succeeds { commit returned _ }
 
+  // The batch is committed once, on top of the head that was read under the lock.
+  claim before read_head(_) { io.lock(shared: false) returned _ }
+  claim before commit(_, base, pages, added) {
+    added == batch
+      and pages.page_size == base.page_size
+      and not commit called
+      and last read_head returned saved
+      and (saved == base or (saved is none and base.is_new()))
+  }
+
   io.make_folders(folder)
   _writer_lock = io.lock("{folder}/")
   (base, pages) = recover(folder, new_page_size)
@@ -45,6 +55,11 @@ pub type Snapshot { folder: Path, head: Head, pages: PageFile }
 pub fn open(folder: Path) -> Snapshot {
   // The lock comes before the head is read, or a writer could reuse that head's pages in between.
   claim before read_head(_) { io.File.lock returned _ }
+  claim if succeeds {
+    last read_head returned saved
+      and saved == result.head
+      and result.pages.page_size == result.head.page_size
+  }
 
   // This is asked first because a new store creates its file of pages before its head.
   has_head = io.exists("{folder}/head")
@@ -223,6 +238,40 @@ fn commit(folder: Path, base: Head, take pages: PageFile, batch: [Observation]) 
   claim before io.File.write_at(_, _, _) { io.File.sync never called }
   claim if succeeds { io.save(durable: true) returned _ }
 
+  // The head that's saved counts this batch, and is otherwise the same store's.
+  claim if succeeds {
+    save_head(next: result) returned _
+      and result.batches == base.batches + 1
+      and result.observations == base.observations + batch.size
+      and result.store_id == base.store_id
+      and result.page_size == base.page_size
+  }
+
+  // Its tree holds all that was stored, and the whole batch, and nothing else.
+  claim every image: Image {
+    every record: Record {
+      if succeeds and pages.ends_as(image) {
+        image.tree_holds(result.root, record)
+          == (image.tree_holds(base.root, record)
+            or is_from_batch(record, batch, base.observations))
+      }
+    }
+  }
+
+  // So no scan that has already begun finds more or less than it would have.
+  claim every image: Image {
+    every begun: Cursor {
+      every record: Record {
+        if succeeds
+            and pages.ends_as(image)
+            and begun.horizon <= base.observations
+            and begun.wants(record.key) {
+          image.tree_holds(result.root, record) == image.tree_holds(base.root, record)
+        }
+      }
+    }
+  }
+
   root = tree.insert(edit pages, base.root, records_of(batch, base.observations))
   pages.sync()
   next = Head {
@@ -239,6 +288,10 @@ fn commit(folder: Path, base: Head, take pages: PageFile, batch: [Observation]) 
 
 // Returns none if no store has been created in the folder.
 fn read_head(folder: Path) -> Head? {
+  claim if succeeds and result is not none {
+    last io.read returned saved and head.decode(saved) == result
+  }
+
   // This is asked first because a new store saves its head before it writes any page.
   has_pages = io.stat("{folder}/pages") is some(stat) and stat.size > 0
   saved = io.read("{folder}/head") catch io.Error { reason: :missing, .. } {
@@ -249,10 +302,28 @@ fn read_head(folder: Path) -> Head? {
   head.decode(saved) else fail Damaged { problem: "the head can't be decoded" }
 }
 
-fn save_head(folder: Path, next: Head) { io.save("{folder}/head", next.encode()) }
+fn save_head(folder: Path, next: Head) {
+  claim before io.save(_, saved, _) { saved == next.encode() }
+
+  io.save("{folder}/head", next.encode())
+}
+
+// Says whether the record is one of the batch's observations, numbered by its place in the batch.
+spec fn is_from_batch(record: Record, batch: [Observation], first_serial: Int) -> Bool {
+  batch.get(keys.serial_of(record.key) - first_serial) is some(seen)
+    and seen.address == keys.address_of(record.key)
+    and seen.time == record.time
+    and seen.signal == record.signal
+}
 
 // Numbers the observations in the order that they came, and sorts them by key.
 fn records_of(batch: [Observation], first_serial: Serial) -> List<Record> {
+  claim every record: Record {
+    result.has(record) == is_from_batch(record, batch, first_serial)
+  }
+
+  claim every i in 1..result.size { result[i - 1].key < result[i].key }
+
   var records = List.filled_by(batch.size, index => {
     Observation { address, time, signal } = batch[index]
     Record { key: keys.key_of(address, first_serial + index), time, signal }
