@@ -53,3 +53,44 @@ pub spec fn Image.any_holds(self, links: [Link], record: Record) -> Bool {
 pub spec fn Image.tree_holds(self, root: Link?, record: Record) -> Bool {
   root is some(link) and @holds(link, record)
 }
+
+// Says whether this page is the link's own, or is anywhere below it.
+pub spec fn Image.leads_to(self, link: Link, number: u32) -> Bool {
+  decreases link.height
+
+  link.page == number
+    or (link.height > 0
+      and any child in @directory(link) { child.height < link.height and @leads_to(child, number) })
+}
+
+pub spec fn Image.tree_uses(self, root: Link?, number: u32) -> Bool {
+  root is some(link) and @leads_to(link, number)
+}
+
+// A tree depends only on the pages that it uses. So writes to other pages, however many of them
+// reach the disk and however they're torn, leave it as it was.
+pub proof fn other_pages_dont_matter(before: Image, after: Image, link: Link, record: Record) {
+  require every number: u32 {
+    if before.leads_to(link, number) { after.page(number) == before.page(number) }
+  }
+
+  decreases link.height
+  claim after.holds(link, record) == before.holds(link, record)
+
+  prove before.leads_to(link, link.page)
+  prove after.leaf(link) == before.leaf(link)
+  prove after.directory(link) == before.directory(link)
+
+  if link.height > 0
+      and before.directory(link).first_where(
+        child => child.height < link.height
+          and after.holds(child, record) != before.holds(child, record)
+      ) is some(child) {
+    prove every number: u32 {
+      if before.leads_to(child, number) { before.leads_to(link, number) }
+    }
+
+    other_pages_dont_matter(before, after, child, record)
+    prove after.holds(child, record) == before.holds(child, record)
+  }
+}

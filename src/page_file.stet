@@ -27,6 +27,14 @@ pub spec fn PageFile.ends_as(self, image: Image) -> Bool {
   @reads_as(image) and image.agrees_with_writes()
 }
 
+pub spec fn PageFile.is_used(self, number: u32) -> Bool { @space.is_used(number) }
+
+// Says whether these bytes, at this place, make up one whole page that isn't in use.
+pub spec fn PageFile.may_write(self, at: Int, written: [u8]) -> Bool {
+  written.size == @page_size
+    and any number: u32 { at == number * @page_size and not @is_used(number) }
+}
+
 pub fn PageFile.page_count(self) -> PageCount { @space.page_count }
 
 // Lets later writes go to the pages that aren't live.
@@ -177,11 +185,7 @@ fn PageFile.write(edit self, contents: [u8], prefix: Prefix, height: u8) -> Link
   require contents.size == @page_size
 
   // It writes one whole page, which wasn't in use.
-  claim before io.File.write_at(_, at, written) {
-    written.size == old @page_size and any number: u32 {
-      at == number * old @page_size and not (old @space).is_used(number)
-    }
-  }
+  claim before io.File.write_at(_, at, written) { (old self).may_write(at, written) }
 
   claim every image: Image {
     if succeeds and @ends_as(image) { image.page(result.page) == contents }

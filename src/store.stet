@@ -43,6 +43,20 @@ pub fn add(folder: Path, batch: [Observation], new_page_size: PageSize = default
       and (saved == base or (saved is none and base.is_new()))
   }
 
+  // Only the commit writes pages, and it starts with every page of the committed tree in use.
+  claim never uses io.File.write_at except [commit]
+  claim before commit(_, base, pages, _) {
+    every image: Image {
+      every number: u32 {
+        if pages.reads_as(image)
+            and number < base.page_count
+            and image.tree_uses(base.root, number) {
+          pages.is_used(number)
+        }
+      }
+    }
+  }
+
   io.make_folders(folder)
   _writer_lock = io.lock("{folder}/")
   (base, pages) = recover(folder, new_page_size)
@@ -237,6 +251,10 @@ fn commit(folder: Path, base: Head, take pages: PageFile, batch: [Observation]) 
   claim before io.save(_, _, _) { io.File.sync returned _ }
   claim before io.File.write_at(_, _, _) { io.File.sync never called }
   claim if succeeds { io.save(durable: true) returned _ }
+
+  // Even if it's stopped partway, it has written over no page that was in use, and none twice.
+  claim before io.File.write_at(_, at, written) { pages.may_write(at, written) }
+  claim before io.File.write_at(_, at, _) { io.File.write_at(at: at) never returned _ }
 
   // The head that's saved counts this batch, and is otherwise the same store's.
   claim if succeeds {

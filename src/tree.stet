@@ -4,6 +4,7 @@
 // they differ. A directory holds a piece of the tree above the leaves, as the sorted list of the
 // links that leave that piece. Its branches needn't be stored, since the links' prefixes give them.
 // A full directory splits at a branch too, and the branch moves up to the directory above.
+import io
 import ./image { Image }
 import ./keys { BitIndex, Key, Prefix, has_bit }
 import ./page { Link, Record }
@@ -112,8 +113,26 @@ pub fn Walk.next(edit self, pages: PageFile) -> Record? {
 
 // Returns whether the tree uses each page of the file. It reads the directories, but no leaf.
 pub fn live_pages(pages: PageFile, root: Link?) -> List<Bool> {
+  claim every image: Image {
+    every number: u32 {
+      if succeeds and pages.reads_as(image) {
+        (number < result.size and result[number]) == image.tree_uses(root, number)
+      }
+    }
+  }
+
   var is_live = List.filled(pages.page_count(), false), pending = as_list(root)
   while pending.pop() is some(link) {
+    invariant every image: Image {
+      every number: u32 {
+        if pages.reads_as(image) {
+          image.tree_uses(root, number)
+            == ((number < is_live.size and is_live[number])
+              or any next in pending { image.leads_to(next, number) })
+        }
+      }
+    }
+
     if link.page >= is_live.size { fail page_file.damaged(link, "was never committed") }
     if is_live[link.page] { fail page_file.damaged(link, "is linked twice") }
 
@@ -141,6 +160,16 @@ fn as_list(root: Link?) -> List<Link> {
 // which fit in one directory. They're left unwritten, since the caller may put more beside them.
 fn merge(edit pages: PageFile, links: [Link], records: [Record]) -> List<Link> {
   claim pages.page_size == old pages.page_size
+  claim every number: u32 {
+    if (old pages).is_used(number) { pages.is_used(number) }
+  }
+
+  claim before io.File.write_at(_, at, written) { (old pages).may_write(at, written) }
+  claim every io.File.write_at(_, at, _) returned _ {
+    any number: u32 { at == number * pages.page_size and pages.is_used(number) }
+  }
+
+  claim before io.File.write_at(_, at, _) { io.File.write_at(at: at) never returned _ }
   claim every image: Image {
     every record: Record {
       if succeeds and pages.ends_as(image) {
