@@ -213,6 +213,10 @@ pub fn Snapshot.verify(self) -> Summary {
 
 // Returns the committed state, once it's safe to build on, however the last writer ended.
 fn recover(folder: Path, new_page_size: PageSize) -> (Head, PageFile) {
+  // No page is freed unless, since the head was read, there has been a moment with no reader.
+  claim before PageFile.reuse_all_but(_, _) { io.File.lock(shared: false) returned _ }
+  claim before io.File.lock(_, _, _) { read_head returned _ }
+
   saved = read_head(folder)
   base = saved else Head { store_id: Random.bytes(8).load_le64(0), page_size: new_page_size }
   file = io.open_to_write("{folder}/pages")
@@ -309,6 +313,11 @@ fn read_head(folder: Path) -> Head? {
   claim if succeeds and result is not none {
     last io.read returned saved and head.decode(saved) == result
   }
+
+  // A head that can't be read isn't taken for a new store, and nor is a new store for a damaged
+  // one.
+  claim if succeeds and result is none { io.read failed io.Error { reason: :missing, .. } }
+  claim before io.stat(_) { io.read never called }
 
   // This is asked first because a new store saves its head before it writes any page.
   has_pages = io.stat("{folder}/pages") is some(stat) and stat.size > 0

@@ -181,6 +181,19 @@ test "an open snapshot keeps its pages while batches are added, and frees them w
   expect open("s").list() == matching(numbered(0, 70), 0, 0)
 }
 
+test "a reader that comes during a batch doesn't wait for it, and sees none of it" {
+  _ = add("s", numbered(0, 20), 68)
+  _ = add("s", numbered(20, 30))
+  (base, pages) = recover("s", 68)
+  snapshot = open("s")
+
+  // The first batch reuses pages, since it found no reader. The next has to leave this one's alone.
+  _ = commit("s", base, take pages, numbered(30, 40))
+  _ = add("s", numbered(40, 50))
+  expect snapshot.list() == matching(numbered(0, 30), 0, 0)
+  expect open("s").list() == matching(numbered(0, 50), 0, 0)
+}
+
 fn is_committed(batch: [Observation]) -> Bool {
   _ = add("s", batch) catch io.Error(_) { return false }
   true
