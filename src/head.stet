@@ -35,3 +35,7 @@ pub fn decode(saved: [u8]) -> Head? {
 pub proof fn a_head_reads_back(head: Head) { claim decode(head.encode()) == head }
 
 test "a head reads back as it was written" (head: Head) { expect decode(head.encode()) == head }
+
+test "a head of another format is refused, though its checksum is good" (head: Head) {
+  expect decode(checksummed.wrap(concat(["apradix 2\n", bytes.encode(head)]))) is none
+}

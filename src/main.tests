@@ -71,6 +71,13 @@ test "a batch with a bad line stores nothing" with scenarios {
   })
 }
 
+test "a line of only spaces is skipped too" with scenarios {
+  with_survey(() => {
+    expect run_command("add s", input: " \t\r\n000000000001 1 1\r\n")
+      == printed("committed batch 2: 1 added\n")
+  })
+}
+
 test "each kind of failure has its exit code" with scenarios {
   with_survey(() => {
     expect run_command("scan t") == refused(1, "there's no store in that folder")
@@ -218,6 +225,19 @@ test "through faults in two batches and a power loss, none is torn or lost" with
     expect stored == printed(added.lines().sorted_by(line => line[..17]).join("\n") + "\n")
     expect run_command("resume s {token}") == printed(numbered(6, 7))
     expect run_command("check s").exit_code == 0
+  })
+}
+
+test "a scan on a failing disk gives the whole answer, or a start of it and an error"
+    with scenarios {
+  set_time_limit(120s)
+  with_small_pages(() => {
+    whole = numbered(0, 8).lines().sorted_by(line => line[..17]).join("\n") + "\n"
+    output = simulate(() => run_command("scan s"))
+    expect whole.starts_with(output.stdout)
+
+    // The simulation also kills it, which gives 137.
+    expect output == printed(whole) or output.exit_code is 1 | 137
   })
 }
 

@@ -189,6 +189,11 @@ pub data Summary { batches: Int, observations: Int, levels: Int, used_pages: Int
 pub fn Snapshot.verify(self) -> Summary {
   used_pages = tree.live_pages(@pages, @head.root).count(is_live => is_live)
 
+  // The head's count sets the size of a list below, so it mustn't be believed without a limit.
+  if @head.observations > used_pages * @pages.capacity() {
+    fail Damaged { problem: "the head counts more than its pages can hold" }
+  }
+
   everything = Prefix.new(0, 0)
   var walk = tree.Walk.new(@head.root, everything.first, everything.last())
   var is_seen = List.filled(@head.observations, false)

@@ -245,6 +245,21 @@ test "a check notices a tree with more or fewer observations than its head count
   expect open("s").verify() fails Damaged { problem: "observation 5 is extra" }
 }
 
+test "a check notices a serial number that's used twice" {
+  _ = add("s", numbered(0, 6), 68)
+  save_head("s", Head { ..open("s").head, observations: 5 })
+  _ = add("s", numbered(6, 7))
+  expect open("s").verify() fails Damaged { problem: "observation 5 is extra" }
+}
+
+test "a check refuses a count of observations that no memory could list" {
+  _ = add("s", numbered(0, 6), 68)
+  save_head("s", Head { ..open("s").head, observations: 0xffff_ffff_ffff })
+  expect open("s").verify() fails Damaged {
+    problem: "the head counts more than its pages can hold",
+  }
+}
+
 fn verified_count() -> Int { open("s").verify().observations }
 
 // Makes a store of two leaves, in pages 0 and 1, and then commits a root whose second link leads to
