@@ -77,20 +77,12 @@ pub proof fn other_pages_dont_matter(before: Image, after: Image, link: Link, re
   decreases link.height
   claim after.holds(link, record) == before.holds(link, record)
 
-  prove before.leads_to(link, link.page)
-  prove after.leaf(link) == before.leaf(link)
-  prove after.directory(link) == before.directory(link)
-
+  // By induction, there's no child on which the two differ.
   if link.height > 0
       and before.directory(link).first_where(
         child => child.height < link.height
           and after.holds(child, record) != before.holds(child, record)
       ) is some(child) {
-    prove every number: u32 {
-      if before.leads_to(child, number) { before.leads_to(link, number) }
-    }
-
     other_pages_dont_matter(before, after, child, record)
-    prove after.holds(child, record) == before.holds(child, record)
   }
 }
