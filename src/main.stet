@@ -26,6 +26,11 @@ Paging is cli.Cli { limit as "-n --limit N" }
 type BadInput { message: LogLine }
 type Unreported { batch: Int, cause: io.Error }
 
+// The claims about trees take every such call to be on the file of pages (see image.stet). One on
+// another file would make their condition false, and leave them saying nothing.
+claim never uses io.File.read_exact except [page_file.PageFile.read]
+claim never uses io.File.write_at except [page_file.PageFile.write]
+
 fn main() -> u8 {
   command = cli.read<Command>("apradix") catch e { return cli.report(e) }
   run(command) catch failure {
