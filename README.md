@@ -56,22 +56,45 @@ up to 80 bytes an observation. Each batch also reads the tree's directory pages,
 
 ## What's proved
 
-- A prefix covers just the keys that begin with its bits.
-- A scan passes on only records that match its prefix and are numbered below the store's count when
-  it began. They come in address order and none comes twice, whatever the file holds. That it leaves
-  none out, and that each batch takes the next serial numbers, is only tested.
-- The cursor that a scan hands back excludes all that the scan passed on, and covers just the scan's
-  matches from the place where it stopped. It reads back unchanged from its text.
-- The head is replaced only after the new pages are synced, and a batch is reported only after that.
-- A page is written only where the allocator has no page in use. Finding the pages that are in use,
-  by walking the tree, is only tested.
+These hold for every input. Most are about a call that ends without an error, and that valid calls
+do so is only tested.
+
+- **Prefixes.** A prefix covers just the keys that begin with its bits.
+- **Scans.** A scan passes on every stored record that matches its prefix and is numbered below the
+  store's count when it began, and no other. If it stops early, that's at its limit, and its cursor
+  covers just the matches that it hasn't passed on. Whatever the file holds, the records match, come
+  in address order and don't repeat.
+- **Batches.** After a batch, the tree holds all that it did before, and each observation of the
+  batch, and nothing else. They take the next serial numbers, in the order that they came, and the
+  head's count rises to match. So a batch changes nothing that an earlier cursor covers.
+- **Pages in use.** The walk for free pages finds just those that the committed tree doesn't use. A
+  batch writes over no committed page of that tree, even if it's stopped partway, and writes no page
+  twice. What a tree holds depends on no other page.
+- **Order.** A batch builds on the head that it read after taking the writers' lock. The head is
+  replaced only after the new pages are synced, and a batch is reported only after that. Pages are
+  freed only after a test of the readers' lock has found no reader.
+- **Formats.** A page, a head and a cursor each read back as they were written.
+
+### Where the proofs stop
+
+- **Each is about one call.** Those about a tree take the file to be one string of bytes that agrees
+  with that call's reads and writes, and `src/image.stet` says what such bytes hold. That the next
+  run finds those bytes, and that no other run changes a reader's pages, rests on the disk, the syncs
+  and the locks, and is only tested.
+- **"Stored" means reachable from the head,** by links whose prefixes cover the record's key. It's
+  proved that a batch stores its records so. That damage to them is noticed rests on the checksums.
+- **They begin and end at the engine.** Reading lines, addresses and prefixes, and turning a record
+  into a printed line, are only tested. So is `check`.
 
 ## What's only tested, or checked as it runs
 
+- A page's order is checked on every read and write, and the proofs rely on that check. That a batch
+  never trips it, and where pages split, is only tested.
+- A page's checksum is checked on every read. The head and each cursor have a checksum too. Tests
+  damage each byte of a store, and build bad trees and heads whose checksums are good.
 - Inserting, splitting and scanning, whole or in pieces with batches between them, are compared
-  with a plain list, on pages of as few as two entries. The page layout and the text formats have
-  round-trip tests.
+  with a plain list, on pages of as few as two entries and at both ends of the address range.
 - Batches are all or nothing under a simulated kill, power loss or disk error at each file
   operation, and under real kills. Pairs of commands are run at the same time.
-- A page's checksum is checked on every read, and its order on every read and write. The head and
-  each cursor have a checksum too.
+- A store (in `src/golden/`) and two cursors that were saved in format 1 still read. Never make them
+  again to get a test to pass.
