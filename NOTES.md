@@ -18,6 +18,7 @@
    however the pages have split since, and wherever the scan stopped.
 5. Runs at the same time never lose each other's batches, and a scan never sees part of one.
 6. A damaged file or cursor gets an error, and never a wrong answer.
+7. A store or a cursor that an earlier version saved still reads.
 
 ## Other rules
 

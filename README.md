@@ -79,8 +79,8 @@ do so is only tested.
 
 - **Each is about one call.** Those about a tree take the file to be one string of bytes that agrees
   with that call's reads and writes, and `src/image.stet` says what such bytes hold. That the next
-  run finds those bytes, and that no other run changes a reader's pages, rests on the disk, the syncs
-  and the locks, and is only tested.
+  run finds those bytes, and that no other run changes a reader's pages, rests on the disk, the
+  syncs and the locks, and is only tested.
 - **"Stored" means reachable from the head,** by links whose prefixes cover the record's key. It's
   proved that a batch stores its records so. That damage to them is noticed rests on the checksums.
 - **They begin and end at the engine.** Reading lines, addresses and prefixes, and turning a record
