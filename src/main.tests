@@ -1,8 +1,10 @@
 // These tests run the real main on a simulated machine.
+import io
 import server/scenarios {
   CommandResult, check_all_or_nothing, check_concurrent, power_loss, read_file_bytes, run_command,
   start_command, write_file,
 }
+import sim
 import ./head { Head }
 
 const survey = """
@@ -256,6 +258,37 @@ test "two commands at once act as if one ran after the other" (
   set_time_limit(120s)
   with_small_pages(() => {
     check_concurrent(first.arguments, second.arguments, reads: ["scan s", "scan t"])
+  })
+}
+
+test "a store that's archived during a batch keeps it, and the new one in its place is unharmed"
+    with scenarios {
+  with_survey(() => {
+    late = "ff:ff:ff:ff:ff:ff 5 -90\n"
+    expect run_command("add new", input: numbered(0, 1)).exit_code == 0
+
+    // Each batch is paused later than the last, until one has written its page but not the head.
+    var batches = 0
+    while not io.exists("archive") {
+      batches += 1
+      (head, pages) = (read_file_bytes("s/head"), read_file_bytes("s/pages"))
+      (added, paused) = sim.pause_at_file_operation(
+        batches,
+        1m,
+        () => run_command("add s", input: late),
+        _ => {
+          if read_file_bytes("s/head") == head and read_file_bytes("s/pages") != pages {
+            io.rename("s", "archive")
+            io.rename("new", "s")
+          }
+        },
+      )
+
+      expect paused is not none and added == printed("committed batch {batches + 1}: 1 added\n")
+    }
+
+    expect run_command("scan s") == printed(numbered(0, 1))
+    expect run_command("scan archive") == printed(rows(0, 4) + late.repeat(batches))
   })
 }
 
