@@ -292,6 +292,73 @@ test "a store that's archived during a batch keeps it, and the new one in its pl
   })
 }
 
+// More than any command makes, on the stores of `with_small_pages`.
+const most_operations = 70
+
+// Runs a command on the store "s". Just before one of its file operations, or else after it, that
+// store becomes "archive", and one of `numbered(30, 33)` takes its place. Returns what the command
+// did, and whether it got to the first store first, by ending or by holding the writers' lock.
+fn run_while_replaced(command: Str) -> (CommandResult, Bool) {
+  expect run_command("add new", input: numbered(30, 33)).exit_code == 0
+  operation = each(1..=most_operations)
+  (output, had_lock) = sim.pause_at_file_operation(
+    operation,
+    1m,
+    () => run_command(command),
+    _ => {
+      is_locked = has_writer()
+      replace_store()
+      is_locked
+    },
+  )
+
+  if operation == most_operations { expect had_lock is none }
+  if had_lock is none { replace_store() }
+  (output, had_lock else true)
+}
+
+fn has_writer() -> Bool {
+  _lock = io.lock("s/", 0s) catch io.Error { reason: :busy, .. } { return true }
+  false
+}
+
+fn replace_store() {
+  io.rename("s", "archive")
+  io.rename("new", "s")
+}
+
+fn scanned(lines: Str) -> CommandResult {
+  printed(lines.lines().sorted_by(line => line[..17]).join("\n") + "\n")
+}
+
+// So whoever holds the writers' lock while moving a store knows that no batch will follow it.
+test "whenever a store is replaced, a batch goes whole to one of the two" with scenarios {
+  set_time_limit(120s)
+  with_small_pages(() => {
+    (added, was_first) = run_while_replaced("add s b")
+    (archive, current) = (run_command("scan archive"), run_command("scan s"))
+    if added == printed("committed batch 3: 4 added\n") {
+      expect was_first
+      expect archive == scanned(numbered(0, 8) + numbered(18, 22))
+      expect current == scanned(numbered(30, 33))
+    } else {
+      expect added == printed("committed batch 2: 4 added\n")
+      expect archive == scanned(numbered(0, 8))
+      expect current == scanned(numbered(30, 33) + numbered(18, 22))
+    }
+  })
+}
+
+test "whenever a store is replaced, a reader answers for one of the two" with scenarios {
+  set_time_limit(120s)
+  with_small_pages(() => {
+    (verb, options) = each(("scan", " -n 2"), ("check", ""))
+    (output, _) = run_while_replaced("{verb} s{options}")
+    expect output.exit_code == 0
+    expect ["archive", "s"].any(store => output == run_command("{verb} {store}{options}"))
+  })
+}
+
 // The built program saved this store and these cursors, in format 1. People have others like them,
 // so never make them again: if these tests fail, it's the program that has to change.
 //
