@@ -31,6 +31,9 @@
 - `--limit 0` prints only a cursor, which fixes the start of a scan for later.
 - A cursor is refused by another store, and by a copy of its own with fewer observations than it
   began with. A copy of a store counts as the same store.
+- A store can be renamed or replaced while it's in use. A run keeps to the folder that it has
+  opened, and an `add` opens the one that has the name when its turn comes.
+- The store's folder may be reached through a symbolic link, but `head` and `pages` can't be links.
 - If `add` commits but can't print, it says so on standard error and exits with 0.
 - A scan that meets a damaged page has already printed the observations before it. It then exits
   with 3, and prints no cursor.

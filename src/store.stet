@@ -6,6 +6,8 @@
 //
 // Writers take turns by locking the folder. Readers share a lock on `pages`, which a writer only
 // tests, so neither waits for the other to finish.
+//
+// A run reaches both files through one open folder, since a path may lead to another store later.
 import io
 import ./cursor { Cursor }
 import ./head { Head }
@@ -27,14 +29,14 @@ pub table WrongCursor | message: LogLine {
 
 // Stores all of the batch or none of it, and returns its number, counting from 1. It creates the
 // store if there isn't one. When it returns, the batch will survive a kill or a power loss.
-pub fn add(folder: Path, batch: [Observation], new_page_size: PageSize = default_page_size) -> Int {
+pub fn add(path: Path, batch: [Observation], new_page_size: PageSize = default_page_size) -> Int {
   // No page is written until this is the only writer, and the head that it builds on is durable.
-  claim before io.File.write_at(_, _, _) { io.lock(shared: false) returned _ }
-  claim before io.File.write_at(_, _, _) { io.save(durable: true) returned _ }
+  claim before io.File.write_at(_, _, _) { io.Folder.lock(shared: false) returned _ }
+  claim before io.File.write_at(_, _, _) { io.Folder.save(durable: true) returned _ }
   claim if succeeds { commit returned _ }
 
   // The batch is committed once, on top of the head that was read under the lock.
-  claim before read_head(_) { io.lock(shared: false) returned _ }
+  claim before read_head(_) { io.Folder.lock(shared: false) returned _ }
   claim before commit(_, base, pages, added) {
     added == batch
       and pages.page_size == base.page_size
@@ -57,16 +59,15 @@ pub fn add(folder: Path, batch: [Observation], new_page_size: PageSize = default
     }
   }
 
-  io.make_folders(folder)
-  _writer_lock = io.lock("{folder}/")
+  (folder, _writer_lock) = lock_folder(path)
   (base, pages) = recover(folder, new_page_size)
   commit(folder, base, take pages, batch).batches
 }
 
 // The store as of one commit. Batches that are added later don't change it.
-pub type Snapshot { folder: Path, head: Head, pages: PageFile }
+pub type Snapshot { folder: io.Folder, head: Head, pages: PageFile }
 
-pub fn open(folder: Path) -> Snapshot {
+pub fn open(path: Path) -> Snapshot {
   // The lock comes before the head is read, or a writer could reuse that head's pages in between.
   claim before read_head(_) { io.File.lock returned _ }
   claim if succeeds {
@@ -75,9 +76,11 @@ pub fn open(folder: Path) -> Snapshot {
       and result.pages.page_size == result.head.page_size
   }
 
+  folder = io.Folder.open_to_read(path) catch io.Error { reason: :missing, .. } { fail NoStore {} }
+
   // This is asked first because a new store creates its file of pages before its head.
-  has_head = io.exists("{folder}/head")
-  file = io.open("{folder}/pages") catch io.Error { reason: :missing, .. } {
+  has_head = folder.exists("head")
+  file = folder.open("pages") catch io.Error { reason: :missing, .. } {
     if has_head { fail Damaged { problem: "the file of pages is missing" } }
     fail NoStore {}
   }
@@ -172,7 +175,7 @@ pub fn Snapshot.scan<E>(
     if not from.wants(record.key) { continue }
     if emitted == limit {
       // The cursor counts on this head, whose writer may have died before it was durable.
-      io.sync_parent("{@folder}/head")
+      @folder.sync()
       return from.stopped_at(record.key)
     }
 
@@ -216,15 +219,28 @@ pub fn Snapshot.verify(self) -> Summary {
   }
 }
 
+// Waits for the writers' lock, and returns the folder that the path leads to once it's held.
+fn lock_folder(path: Path) -> (io.Folder, io.Lock) {
+  loop {
+    folder = io.Folder.open_or_create(path)
+    lock = folder.lock()
+
+    // Whoever had the lock may have moved the store away, and counts on its being left alone.
+    if io.stat(path) is some(named) and folder.stat() is some(held) and named.is_same_file(held) {
+      return (folder, lock)
+    }
+  }
+}
+
 // Returns the committed state, once it's safe to build on, however the last writer ended.
-fn recover(folder: Path, new_page_size: PageSize) -> (Head, PageFile) {
+fn recover(folder: io.Folder, new_page_size: PageSize) -> (Head, PageFile) {
   // No page is freed unless, since the head was read, there has been a moment with no reader.
   claim before PageFile.reuse_all_but(_, _) { io.File.lock(shared: false) returned _ }
   claim before io.File.lock(_, _, _) { read_head returned _ }
 
   saved = read_head(folder)
   base = saved else Head { store_id: Random.bytes(8).load_le64(0), page_size: new_page_size }
-  file = io.open_to_write("{folder}/pages")
+  file = folder.open_to_write("pages")
   check_size(file, base)
 
   // A head that can be read may not be durable yet, if its writer died or its sync failed. Until it
@@ -255,11 +271,11 @@ fn has_readers(pages: io.File) -> Bool {
   false
 }
 
-fn commit(folder: Path, base: Head, take pages: PageFile, batch: [Observation]) -> Head {
+fn commit(folder: io.Folder, base: Head, take pages: PageFile, batch: [Observation]) -> Head {
   // The head moves only after the new pages are durable, and success means that it has moved.
-  claim before io.save(_, _, _) { io.File.sync returned _ }
+  claim before io.Folder.save(_, _, _, _, _) { io.File.sync returned _ }
   claim before io.File.write_at(_, _, _) { io.File.sync never called }
-  claim if succeeds { io.save(durable: true) returned _ }
+  claim if succeeds { io.Folder.save(durable: true) returned _ }
 
   // Even if it's stopped partway, it has written over no page that was in use, and none twice.
   claim before io.File.write_at(_, at, written) { pages.may_write(at, written) }
@@ -314,19 +330,19 @@ fn commit(folder: Path, base: Head, take pages: PageFile, batch: [Observation]) 
 }
 
 // Returns none if no store has been created in the folder.
-fn read_head(folder: Path) -> Head? {
+fn read_head(folder: io.Folder) -> Head? {
   claim if succeeds and result is not none {
-    last io.read returned saved and head.decode(saved) == result
+    last io.Folder.read returned saved and head.decode(saved) == result
   }
 
   // A head that can't be read isn't taken for a new store, and nor is a new store for a damaged
   // one.
-  claim if succeeds and result is none { io.read failed io.Error { reason: :missing, .. } }
-  claim before io.stat(_) { io.read never called }
+  claim if succeeds and result is none { io.Folder.read failed io.Error { reason: :missing, .. } }
+  claim before io.Folder.stat(_, _) { io.Folder.read never called }
 
   // This is asked first because a new store saves its head before it writes any page.
-  has_pages = io.stat("{folder}/pages") is some(stat) and stat.size > 0
-  saved = io.read("{folder}/head") catch io.Error { reason: :missing, .. } {
+  has_pages = folder.stat("pages") is some(stat) and stat.size > 0
+  saved = folder.read("head") catch io.Error { reason: :missing, .. } {
     if has_pages { fail Damaged { problem: "the head is missing" } }
     return none
   }
@@ -334,10 +350,10 @@ fn read_head(folder: Path) -> Head? {
   head.decode(saved) else fail Damaged { problem: "the head can't be decoded" }
 }
 
-fn save_head(folder: Path, next: Head) {
-  claim before io.save(_, saved, _) { saved == next.encode() }
+fn save_head(folder: io.Folder, next: Head) {
+  claim before io.Folder.save(data: saved) { saved == next.encode() }
 
-  io.save("{folder}/head", next.encode())
+  folder.save("head", next.encode())
 }
 
 // Says whether the record is one of the batch's observations, numbered by its place in the batch.

@@ -24,6 +24,8 @@ fn matching(added: [Observation], pattern: Int, bits: Int) -> List<Observation> 
 
 fn prefix(pattern: Int, bits: Int) -> Prefix { Prefix.new(keys.key_of(pattern, 0), bits) }
 
+fn store_folder() -> io.Folder { io.Folder.open_to_edit("s") }
+
 fn Snapshot.list(self, pattern: Int = 0, bits: Int = 0) -> List<Observation> {
   var found = List<Observation>()
   rest = @scan(@begin(prefix(pattern, bits)), none, one => found.push(one))
@@ -184,11 +186,11 @@ test "an open snapshot keeps its pages while batches are added, and frees them w
 test "a reader that comes during a batch doesn't wait for it, and sees none of it" {
   _ = add("s", numbered(0, 20), 68)
   _ = add("s", numbered(20, 30))
-  (base, pages) = recover("s", 68)
+  (base, pages) = recover(store_folder(), 68)
   snapshot = open("s")
 
   // The first batch reuses pages, since it found no reader. The next has to leave this one's alone.
-  _ = commit("s", base, take pages, numbered(30, 40))
+  _ = commit(store_folder(), base, take pages, numbered(30, 40))
   _ = add("s", numbered(40, 50))
   expect snapshot.list() == matching(numbered(0, 30), 0, 0)
   expect open("s").list() == matching(numbered(0, 50), 0, 0)
@@ -239,22 +241,22 @@ test "a cursor outlasts a power loss, even if the batch before it failed at its 
 test "a check notices a tree with more or fewer observations than its head counts" {
   _ = add("s", numbered(0, 6), 68)
   saved = open("s").head
-  save_head("s", Head { ..saved, observations: 7 })
+  save_head(store_folder(), Head { ..saved, observations: 7 })
   expect open("s").verify() fails Damaged { problem: "observation 6 is missing" }
-  save_head("s", Head { ..saved, observations: 5 })
+  save_head(store_folder(), Head { ..saved, observations: 5 })
   expect open("s").verify() fails Damaged { problem: "observation 5 is extra" }
 }
 
 test "a check notices a serial number that's used twice" {
   _ = add("s", numbered(0, 6), 68)
-  save_head("s", Head { ..open("s").head, observations: 5 })
+  save_head(store_folder(), Head { ..open("s").head, observations: 5 })
   _ = add("s", numbered(6, 7))
   expect open("s").verify() fails Damaged { problem: "observation 5 is extra" }
 }
 
 test "a check refuses a count of observations that no memory could list" {
   _ = add("s", numbered(0, 6), 68)
-  save_head("s", Head { ..open("s").head, observations: 0xffff_ffff_ffff })
+  save_head(store_folder(), Head { ..open("s").head, observations: 0xffff_ffff_ffff })
   expect open("s").verify() fails Damaged {
     problem: "the head counts more than its pages can hold",
   }
@@ -272,7 +274,7 @@ fn store_with_second_link_to(page: u32) {
     else panic("the root doesn't have two links")
 
   root = pages.write_directory([first, Link { ..second, page }])
-  save_head("s", Head { ..saved, root, page_count: pages.page_count() })
+  save_head(store_folder(), Head { ..saved, root, page_count: pages.page_count() })
 }
 
 // Such a tree has lost its link to page 1, which a batch would take to be free and write over.
