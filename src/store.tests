@@ -238,6 +238,15 @@ test "a cursor outlasts a power loss, even if the batch before it failed at its 
   expect found == expected
 }
 
+test "after a batch that fills the disk, a small one still commits" {
+  _ = add("s", numbered(0, 6))
+  Fs.free_bytes = 100_000
+  expect add("s", numbered(6, 10_000)) fails io.Error { reason: :full, .. }
+
+  expect add("s", numbered(6, 7)) == 2
+  expect open("s").list() == matching(numbered(0, 7), 0, 0)
+}
+
 test "a check notices a tree with more or fewer observations than its head counts" {
   _ = add("s", numbered(0, 6), 68)
   saved = open("s").head
