@@ -196,8 +196,8 @@ test "a reader that comes during a batch doesn't wait for it, and sees none of i
   expect open("s").list() == matching(numbered(0, 50), 0, 0)
 }
 
-fn is_committed(batch: [Observation]) -> Bool {
-  _ = add("s", batch) catch io.Error(_) { return false }
+fn is_committed(batch: [Observation], store: Path = "s") -> Bool {
+  _ = add(store, batch) catch io.Error(_) { return false }
   true
 }
 
@@ -245,6 +245,25 @@ test "after a batch that fills the disk, a small one still commits" {
 
   expect add("s", numbered(6, 7)) == 2
   expect open("s").list() == matching(numbered(0, 7), 0, 0)
+}
+
+// The two stores start alike and get the same room, but only "s" has a batch that fails.
+test "a batch that fails, wherever it stops, takes no room from the next" {
+  set_time_limit(120s)
+  for store in ["s", "twin"] { _ = add("./{store}", numbered(0, 6), 68) }
+  room = 40 * each(0..30)
+  small = numbered(6, 7)
+
+  Fs.free_bytes = room
+  would_fit = is_committed(small, "twin")
+
+  Fs.free_bytes = room
+  Fs.failing_changes = [each(0..40)]
+  expect not is_committed(numbered(7, 100))
+  Fs.failing_changes = []
+
+  expect is_committed(small) == would_fit
+  expect open("s").list() == open("twin").list()
 }
 
 test "a check notices a tree with more or fewer observations than its head counts" {
