@@ -37,5 +37,7 @@
 - If `add` commits but can't print, it says so on standard error and exits with 0.
 - A scan that meets a damaged page has already printed the observations before it. It then exits
   with 3, and prints no cursor.
-- The file of pages never shrinks, and while a reader is open each batch grows it. It holds at most
-  2^32 pages, which is 16 TiB.
+- A batch that fails or is killed keeps its room on the disk until the next `add`,
+  even an empty one.
+- Otherwise the file of pages never shrinks, and while a reader is open each batch grows it. It
+  holds at most 2^32 pages, which is 16 TiB.

@@ -243,12 +243,13 @@ fn recover(folder: io.Folder, new_page_size: PageSize) -> (Head, PageFile) {
   file = folder.open_to_write("pages")
   check_size(file, base)
 
+  // An unfinished batch is cut off first, since it may have filled the disk. Writing over it isn't
+  // enough anyway, since a block whose sync failed can stay lost. No earlier head has more pages.
+  file.resize(base.committed_bytes())
+
   // A head that can be read may not be durable yet, if its writer died or its sync failed. Until it
   // is, a power loss could bring back the one before, whose pages are about to be reused.
   save_head(folder, base)
-
-  // Writing over an unfinished batch isn't enough, since a block whose sync failed can stay lost.
-  file.resize(base.committed_bytes())
 
   // A reader may be in an older tree, whose pages this one no longer uses. Any reader that comes
   // after this test gets this tree or a later one.
