@@ -30,3 +30,10 @@ while cursor=$(sed -n 's/^cursor //p' piece) && [ -n "$cursor" ]; do
   grep -v '^cursor ' piece >> pieces
 done
 cmp pieces expected
+
+# Output that can't be written is an error like any other.
+for command in scan check; do
+  code=0
+  "$PROGRAM" $command store > /dev/full 2> error || code=$?
+  echo "$code $(cat error)" | grep -x '1 apradix: "standard output": the disk is full'
+done
