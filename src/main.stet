@@ -118,9 +118,11 @@ fn print_scan(snapshot: store.Snapshot, from: Cursor, paging: Paging) {
 
 fn check(folder: Path) {
   summary = store.open(folder).verify()
-  Console.print("batches {summary.batches}")
-  Console.print("observations {summary.observations}")
-  Console.print("levels {summary.levels}")
-  Console.print("used-pages {summary.used_pages}")
-  Console.print("free-pages {summary.free_pages}")
+  io.with_stdout(print => {
+    print("batches {summary.batches}\n")
+    print("observations {summary.observations}\n")
+    print("levels {summary.levels}\n")
+    print("used-pages {summary.used_pages}\n")
+    print("free-pages {summary.free_pages}\n")
+  })
 }
