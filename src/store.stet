@@ -40,10 +40,15 @@ pub fn add(path: Path, batch: [Observation], new_page_size: PageSize = default_p
   claim before commit(_, base, pages, added) {
     added == batch
       and pages.page_size == base.page_size
+      and pages.page_count() == base.page_count
       and not commit called
       and last read_head returned saved
       and (saved == base or (saved is none and base.is_new()))
   }
+
+  // Only recovery cuts the file, and only it and the commit replace the head.
+  claim never uses io.File.resize except [recover]
+  claim never uses io.Folder.save except [recover, commit]
 
   // Only the commit writes pages, and it starts with every page of the committed tree in use.
   claim never uses io.File.write_at except [commit]
@@ -238,6 +243,15 @@ fn recover(folder: io.Folder, new_page_size: PageSize) -> (Head, PageFile) {
   claim before PageFile.reuse_all_but(_, _) { io.File.lock(shared: false) returned _ }
   claim before io.File.lock(_, _, _) { read_head returned _ }
 
+  // It cuts off no committed page, and the head that it saves is the one that it found.
+  claim before io.File.resize(_, size) {
+    last read_head returned saved and if saved is some(found) { size >= found.committed_bytes() }
+  }
+
+  claim before save_head(_, next) {
+    last read_head returned saved and (saved == next or (saved is none and next.is_new()))
+  }
+
   saved = read_head(folder)
   base = saved else Head { store_id: Random.bytes(8).load_le64(0), page_size: new_page_size }
   file = folder.open_to_write("pages")
@@ -289,6 +303,12 @@ fn commit(folder: io.Folder, base: Head, take pages: PageFile, batch: [Observati
       and result.observations == base.observations + batch.size
       and result.store_id == base.store_id
       and result.page_size == base.page_size
+  }
+
+  // It counts every page that there was or that was written, so the next run cuts none of them off.
+  claim if succeeds { result.page_count >= pages.page_count() }
+  claim if succeeds {
+    every io.File.write_at(_, at, _) returned _ { at < result.page_count * pages.page_size }
   }
 
   // Its tree holds all that was stored, and the whole batch, and nothing else.

@@ -22,6 +22,10 @@ pub fn insert(edit pages: PageFile, root: Link?, records: [Record]) -> Link? {
     }
   }
 
+  // The count of pages doesn't fall, and covers each one that's written.
+  claim pages.page_count() >= old pages.page_count()
+  claim every io.File.write_at(_, at, _) returned _ { at < pages.page_count() * pages.page_size }
+
   links = merge(edit pages, as_list(root), records)
   if links.is_empty() { none } else { seal(edit pages, links) }
 }
@@ -160,6 +164,7 @@ fn as_list(root: Link?) -> List<Link> {
 // which fit in one directory. They're left unwritten, since the caller may put more beside them.
 fn merge(edit pages: PageFile, links: [Link], records: [Record]) -> List<Link> {
   claim pages.page_size == old pages.page_size
+  claim pages.page_count() >= old pages.page_count()
   claim every number: u32 {
     if (old pages).is_used(number) { pages.is_used(number) }
   }
