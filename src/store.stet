@@ -108,6 +108,10 @@ pub fn Snapshot.begin(self, prefix: Prefix) -> Cursor {
   cursor.begin(@head.store_id, prefix, @head.observations)
 }
 
+spec fn Snapshot.is_source_of(self, begun: Cursor) -> Bool {
+  begun.store_id == @head.store_id and begun.horizon <= @head.observations
+}
+
 // Passes on the cursor's observations in address order, and stops after `limit` if there is one.
 // Returns a cursor for the rest, or none if there are no more.
 pub fn Snapshot.scan<E>(
@@ -146,6 +150,12 @@ pub fn Snapshot.scan<E>(
         emit_record(record) returned _ or (result is some(rest) and rest.wants(record.key))
       }
     }
+  }
+
+  // It answers only a cursor that this store could have given, and gives one that it would take.
+  claim before emit_record(_, _) { @is_source_of(from) }
+  claim if succeeds {
+    @is_source_of(from) and if result is some(rest) { @is_source_of(rest) }
   }
 
   // It stops early only at its limit, and never goes past it.

@@ -156,6 +156,18 @@ test "a cursor is refused by another store, and by an older copy of its own" {
   expect older.scan(from, none, _ => {}) fails :later_state
 }
 
+// A cursor from another store is refused only if their ids differ.
+test "all 64 bits of a store's id are random" {
+  var ones: u64 = 0, zeros: u64 = 0
+  for index in 0..40 {
+    _ = add("./s{index}", [])
+    ones |= open("./s{index}").head.store_id
+    zeros |= ~open("./s{index}").head.store_id
+  }
+
+  expect ones == u64.max_value() and zeros == u64.max_value()
+}
+
 test "a store whose file of pages is gone is damaged" {
   _ = add("s", numbered(0, 3))
   io.remove("s/pages")
