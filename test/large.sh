@@ -29,3 +29,12 @@ sort scanned | cmp - expected
 sed '$d' piece > found
 "$PROGRAM" resume store "$(tail -n 1 piece | cut -d ' ' -f 2)" >> found
 grep '^80:00:00:00:00:00 ' scanned | cmp - found
+
+# One batch of the largest size that README.md gives is stored to its last line.
+{
+  yes '80:00:00:00:00:00 1 -60' | head -n 9999999
+  echo '00:00:00:00:00:01 2 -50'
+} | "$PROGRAM" add whole | grep -qx 'committed batch 1: 10000000 added'
+"$PROGRAM" check whole > summary
+grep -qx 'observations 10000000' summary
+"$PROGRAM" lookup whole 00:00:00:00:00:01 | grep -qx '00:00:00:00:00:01 2 -50'
