@@ -8,6 +8,20 @@
 - **What are the units of time and signal strength?** The engine doesn't interpret either. A time
   is a signed 64-bit whole number, such as Unix seconds or microseconds, and a signal strength is
   a signed 16-bit one, such as dBm.
+- **Should a cursor notice that its store was restored from a backup, and then added to?** It
+  doesn't. Once the restored store has as many observations as the cursor began with, `resume`
+  prints newer ones in place of those that were lost, and exits with 0. Refusing it would take a
+  saved id for each batch, and so a new format for heads and cursors.
+- **Should a batch whose last line has no newline be refused?** It's accepted, as hand-written files
+  often end so. But input that's cut short in a signal of `-61` then commits a signal of `-6`.
+- **Should `add` refuse a store whose `pages` has a second hard link,** as after `cp -al`? It
+  doesn't. The two stores then share their pages, and adding to either can destroy the other.
+- **Should `add` look for damage before it cuts off an unfinished batch?** It doesn't. If an older
+  `head` is put over the right one, `add` cuts off the later batches' pages, even if it then exits
+  with 3. Reading the tree first would notice most such heads, but not one whose tree is intact.
+- **May an open reader make the file grow without limit?** It does. With one stalled scan, 100
+  batches of 1,000 took a store from 65 MB to 494 MB. Later batches reuse that room, but it's never
+  given back. Limiting it would take a record of which commit each reader has.
 
 ## Rules that must always hold
 
@@ -28,7 +42,8 @@
   given is refused.
 - Blank lines in a batch are skipped. An empty batch commits, and gets a number.
 - A lookup or a scan that finds nothing prints nothing, and exits with 0.
-- `--limit 0` prints only a cursor, which fixes the start of a scan for later.
+- `--limit 0` prints only a cursor, which fixes the start of a scan for later. If nothing matches,
+  there's no cursor either.
 - A cursor is refused by another store, and by a copy of its own with fewer observations than it
   began with. A copy of a store counts as the same store.
 - A store can be renamed or replaced while it's in use. A run keeps to the folder that it has

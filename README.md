@@ -37,7 +37,11 @@ Build it with `stet build -o tmp/apradix`, and put that on your PATH.
 
 The exit code is 1 if a file can't be used, 2 for a bad argument, line or cursor, and 3 if the store
 is damaged. If `add` is killed or exits with 1, its batch is stored whole or not at all, and the
-counts from `check` say which.
+counts from `check` say which, unless other batches came meanwhile.
+
+To back up a store that's in use, hold the writers' lock, as in `flock city cp -r city backup`.
+Don't copy it by hard links, and restore both of its files together. Start scans afresh after a
+restore, since an earlier cursor may be accepted and give other observations.
 
 ## How it works
 
@@ -50,9 +54,10 @@ A store has two files. `pages` holds the tree in 4,096-byte pages, and `head` na
 - **A cursor** holds the next key and the count of observations when the scan began, and no page.
 - **Writers** take turns. Readers see one commit, and don't hold up a writer.
 
-Ten million observations took about 2 s to add and 2 s to scan, and 260 to 390 MB on disk. A lookup
-reads four pages at that size, and a batch of 1,000 takes about 20 ms. A batch is held in memory, at
-up to 80 bytes an observation. Each batch also reads the tree's directory pages, to find free ones.
+Ten million observations took about 2 s to add and 2 s to scan, and 260 to 730 MB on disk, depending
+on how their addresses cluster. A lookup reads four pages at that size, and a batch of 1,000 takes
+about 20 ms. A batch is held in memory, at up to about 80 bytes an observation. Each batch also
+reads the tree's directory pages, to find free ones.
 
 ## What's proved
 
@@ -63,13 +68,16 @@ do so is only tested.
 - **Scans.** A scan passes on every stored record that matches its prefix and is numbered below the
   store's count when it began, and no other. If it stops early, that's at its limit, and its cursor
   covers just the matches that it hasn't passed on. Whatever the file holds, the records match, come
-  in address order and don't repeat.
+  in address order and don't repeat. A cursor with another store's id, or with a higher count than
+  the store has, is refused.
 - **Batches.** After a batch, the tree holds all that it did before, and each observation of the
   batch, and nothing else. They take the next serial numbers, in the order that they came, and the
   head's count rises to match. So a batch changes nothing that an earlier cursor covers.
 - **Pages in use.** The walk for free pages finds just those that the committed tree doesn't use. A
   batch writes over no committed page of that tree, even if it's stopped partway, and writes no page
   twice. What a tree holds depends on no other page.
+- **Recovery.** Before a batch, `add` cuts off only pages that the head doesn't count, and saves the
+  head just as it found it. The batch's own head counts every earlier page, and each that it wrote.
 - **Order.** A batch builds on the head that it read after taking the writers' lock. The head is
   replaced only after the new pages are synced, and a batch is reported only after that. Pages are
   freed only after a test of the readers' lock has found no reader.
@@ -83,6 +91,8 @@ do so is only tested.
   syncs and the locks, and is only tested.
 - **"Stored" means reachable from the head,** by links whose prefixes cover the record's key. It's
   proved that a batch stores its records so. That damage to them is noticed rests on the checksums.
+- **The head's count is believed.** If someone writes a wrong one with a good checksum, `check`
+  reports it, but a scan may leave records out, and `add` may stop with exit code 101.
 - **They begin and end at the engine.** Reading lines, addresses and prefixes, and turning a record
   into a printed line, are only tested. So is `check`.
 
@@ -96,5 +106,7 @@ do so is only tested.
   with a plain list, on pages of as few as two entries and at both ends of the address range.
 - Batches are all or nothing under a simulated kill, power loss or disk error at each file
   operation, and under real kills. Pairs of commands are run at the same time.
+- A store is replaced by another at each file operation of `add`, `scan` and `check`. A batch that
+  fails, as on a full disk, takes no room from the next.
 - A store (in `src/golden/`) and two cursors that were saved in format 1 still read. Never make them
   again to get a test to pass.
