@@ -80,6 +80,28 @@ test "a line of only spaces is skipped too" with scenarios {
   })
 }
 
+fn cut_short(line_number: Int) -> CommandResult {
+  refused(2, "line {line_number}: there's no newline at its end, so it may be cut short")
+}
+
+test "a last line with no newline refuses the batch, unless it's blank" with scenarios {
+  scenarios.run(main, autostart: false, () => {
+    (one, two) = ("00:00:00:00:00:01 1 -50\n", "00:00:00:00:00:02 2 -61\n")
+    expect run_command("add s", input: one + "00:00:00:00:00:02 2 -6") == cut_short(2)
+    expect run_command("scan s") == refused(1, "there's no store in that folder")
+
+    expect run_command("add s", input: "00:00:00:00:00:02 2 -61\r\n{one}{two}  ")
+      == printed("committed batch 1: 3 added\n")
+    expect run_command("add s", input: "00:00:00:00:00:03 3 -70\n\n00:00:00:00:00:04 4 -71\r")
+      == cut_short(3)
+    expect run_command("add s", input: "") == printed("committed batch 2: 0 added\n")
+
+    write_file("survey.txt", "f0:9f:c2:00:00:01 1700000003 -70")
+    expect run_command("add s survey.txt") == cut_short(1)
+    expect run_command("scan s") == printed(one + two + two)
+  })
+}
+
 test "each kind of failure has its exit code" with scenarios {
   with_survey(() => {
     expect run_command("scan t") == refused(1, "there's no store in that folder")
