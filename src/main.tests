@@ -102,6 +102,34 @@ test "a last line with no newline refuses the batch, unless it's blank" with sce
   })
 }
 
+test "wherever the input is cut, it's refused or just its whole lines are stored" with scenarios {
+  set_time_limit(120s)
+  lines = ["000000000001 17 -50\n", "000000000002 18 -61 \r\n", "\t\r\n", " 000000000003 19 127\n"]
+  stored = ["00:00:00:00:00:01 17 -50\n", "00:00:00:00:00:02 18 -61\n", ""]
+  whole = each(0..lines.size)
+  rest = lines[whole][..each(0..lines[whole].size)]
+  input = lines[..whole].join("") + rest
+
+  scenarios.run(main, autostart: false, files: [("cut", input)], () => {
+    added = if each(true, false) { run_command("add s cut") } else { run_command("add s", input) }
+    if rest.is_blank() {
+      expect added.exit_code == 0 and run_command("scan s") == printed(stored[..whole].join(""))
+    } else {
+      expect added == cut_short(whole + 1) and not io.exists("s")
+    }
+  })
+}
+
+test "a byte-order mark is skipped, but only at the start" with scenarios {
+  with_survey(() => {
+    (mark, line) = ("\u{feff}", "000000000001 1 1\n")
+    expect run_command("add s", input: mark + line) == printed("committed batch 2: 1 added\n")
+    expect run_command("add s", input: mark) == printed("committed batch 3: 0 added\n")
+    expect run_command("add s", input: line + mark + line)
+      == refused(2, "line 2: the address isn't 48 bits of hex, as in aa:bb:cc:dd:ee:ff")
+  })
+}
+
 test "each kind of failure has its exit code" with scenarios {
   with_survey(() => {
     expect run_command("scan t") == refused(1, "there's no store in that folder")
