@@ -12,8 +12,6 @@
   doesn't. Once the restored store has as many observations as the cursor began with, `resume`
   prints newer ones in place of those that were lost, and exits with 0. Refusing it would take a
   saved id for each batch, and so a new format for heads and cursors.
-- **Should a batch whose last line has no newline be refused?** It's accepted, as hand-written files
-  often end so. But input that's cut short in a signal of `-61` then commits a signal of `-6`.
 - **Should `add` refuse a store whose `pages` has a second hard link,** as after `cp -al`? It
   doesn't. The two stores then share their pages, and adding to either can destroy the other.
 - **Should `add` look for damage before it cuts off an unfinished batch?** It doesn't. If an older
@@ -33,6 +31,7 @@
 5. Runs at the same time never lose each other's batches, and a scan never sees part of one.
 6. A damaged file or cursor gets an error, and never a wrong answer.
 7. A store or a cursor that an earlier version saved still reads.
+8. A line that was cut short is never stored.
 
 ## Other rules
 

@@ -39,6 +39,10 @@ The exit code is 1 if a file can't be used, 2 for a bad argument, line or cursor
 is damaged. If `add` is killed or exits with 1, its batch is stored whole or not at all, and the
 counts from `check` say which, unless other batches came meanwhile.
 
+Every line of a batch has to end with a newline, unless it's blank. A last line without one may have
+been cut short, so it refuses the batch. A cut just after a newline can't be noticed, so compare the
+count that `add` prints with the one that you expect.
+
 To back up a store that's in use, hold the writers' lock, as in `flock city cp -r city backup`.
 Don't copy it by hard links, and restore both of its files together. Start scans afresh after a
 restore, since an earlier cursor may be accepted and give other observations.
@@ -108,5 +112,6 @@ do so is only tested.
   operation, and under real kills. Pairs of commands are run at the same time.
 - A store is replaced by another at each file operation of `add`, `scan` and `check`. A batch that
   fails, as on a full disk, takes no room from the next.
+- A batch is cut short at each of its bytes, and no part of a line is stored.
 - A store (in `src/golden/`) and two cursors that were saved in format 1 still read. Never make them
   again to get a test to pass.

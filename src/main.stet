@@ -1,12 +1,16 @@
 // The command that drives the store.
 import cli
 import io
+import streams
+import system
 import ./cursor { Cursor }
 import ./keys { Prefix }
 import ./notation
 import ./observation { Observation }
 import ./page_file { Damaged }
 import ./store
+
+const byte_order_mark = "\u{feff}"
 
 // Indexes wireless signal observations by hardware address.
 type Command =
@@ -72,7 +76,7 @@ fn add(folder: Path, file: Path?) {
 
 fn read_batch(file: Path?) -> List<Observation> {
   var batch = List<Observation>(), line_number = 0
-  io.reader_or_stdin(file).each_line(line => {
+  each_line_with_ending(file, line => {
     line_number += 1
     if line.trim().is_empty() { return }
 
@@ -82,6 +86,23 @@ fn read_batch(file: Path?) -> List<Observation> {
   })
 
   batch
+}
+
+// A reader's own `each_line` drops the endings, which would hide that the last line has none.
+fn each_line_with_ending<E>(file: Path?, handle: fn([u8]) fails E) {
+  var input = io.reader_or_stdin(file)
+  _ = input.fill(byte_order_mark.size)
+  if input.buffered().starts_with(byte_order_mark) { input.skip(byte_order_mark.size) }
+
+  var lines = streams.LineReader.new(system.no_limit)
+  loop {
+    has_line = lines.next(() => input.next()) catch streams.LineTooLong(_) {
+      panic("lines have no limit")
+    }
+
+    if not has_line { return }
+    handle(lines.line_with_ending())
+  }
 }
 
 fn read_address(text: Str) -> Prefix {

@@ -13,6 +13,7 @@ const survey = """
 
   F0-9F-C2-80-00-00 1700000001 -48
   001a2b3c4d5e 1700000000 -63
+
   """
 
 const by_address = [

@@ -3,14 +3,18 @@ import ./keys { Address, Prefix, address_bits }
 import ./observation { Observation }
 
 pub table LineProblem | message: LogLine {
+  no_newline          | "there's no newline at its end, so it may be cut short"
   wrong_fields        | "expected ADDRESS TIME SIGNAL"
   bad_address         | "the address isn't 48 bits of hex, as in aa:bb:cc:dd:ee:ff"
   bad_time            | "the time isn't a whole number that fits in 64 bits"
   bad_signal          | "the signal isn't a whole number from -32768 to 32767"
 }
 
-// Reads a line such as "aa:bb:cc:dd:ee:ff 1700000000 -61".
+// Reads a line such as "aa:bb:cc:dd:ee:ff 1700000000 -61\n".
 pub fn parse_observation(line: [u8]) -> Observation {
+  // Only the newline shows that a signal of -6 isn't the start of -61.
+  if not line.ends_with("\n") { fail LineProblem.no_newline }
+
   [address_text, time_text, signal_text] = line.words().list() else fail LineProblem.wrong_fields
   address = parse_address(address_text) else fail LineProblem.bad_address
   time = time_text.to_int() else fail LineProblem.bad_time

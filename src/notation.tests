@@ -1,7 +1,7 @@
 fn prefix(address: Address, length: Int) -> Prefix { Prefix.new(keys.key_of(address, 0), length) }
 
 test "an observation reads back as it was written" (seen: Observation) {
-  expect parse_observation(format_observation(seen).trim_end()) == seen
+  expect parse_observation(format_observation(seen)) == seen
 }
 
 test "an address is written in lower case, and read in any common form" {
@@ -26,14 +26,15 @@ test "anything else isn't an address" {
 }
 
 test "each mistake in a line has its own message" {
-  expect parse_observation(" 000000000001\t-9  +5 ")
+  expect parse_observation(" 000000000001\t-9  +5 \n")
     == Observation { address: 1, time: -9, signal: 5 }
-  expect parse_observation("000000000001 5") fails :wrong_fields
-  expect parse_observation("000000000001 5 6 7") fails :wrong_fields
-  expect parse_observation("01 5 6") fails :bad_address
-  expect parse_observation("000000000001 9223372036854775808 6") fails :bad_time
-  expect parse_observation("000000000001 5 32768") fails :bad_signal
-  expect parse_observation("000000000001 5 -61.5") fails :bad_signal
+  expect parse_observation("000000000001 5 6") fails :no_newline
+  expect parse_observation("000000000001 5\n") fails :wrong_fields
+  expect parse_observation("000000000001 5 6 7\n") fails :wrong_fields
+  expect parse_observation("01 5 6\n") fails :bad_address
+  expect parse_observation("000000000001 9223372036854775808 6\n") fails :bad_time
+  expect parse_observation("000000000001 5 32768\n") fails :bad_signal
+  expect parse_observation("000000000001 5 -61.5\n") fails :bad_signal
 }
 
 test "a prefix is hex digits, the first bits of some, or bits" {

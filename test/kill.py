@@ -20,7 +20,7 @@ def write_batch(number):
         address = rng.choice(vendors) << 16 | rng.getrandbits(rng.choice([1, 16]))
         lines.append(f"{address.to_bytes(6, 'big').hex(':')} {number} {-rng.randrange(100)}")
     with open("batch", "w") as file:
-        file.write("\n".join(lines))
+        file.write("\n".join(lines) + "\n")
     return lines
 
 
