@@ -1,4 +1,5 @@
 // These tests run the real main on a simulated machine.
+import file_details
 import io
 import server/scenarios {
   CommandResult, check_all_or_nothing, check_concurrent, power_loss, read_file_bytes, run_command,
@@ -340,6 +341,33 @@ test "a store that's archived during a batch keeps it, and the new one in its pl
 
     expect run_command("scan s") == printed(numbered(0, 1))
     expect run_command("scan archive") == printed(rows(0, 4) + late.repeat(batches))
+  })
+}
+
+const linked =
+  refused(1, "the file of pages has another hard link, so this store needs a real copy of it")
+
+// Does what `cp -al from to` does.
+fn copy_by_links(from: Str, to: Str) {
+  io.make_folders("./{to}")
+  for name in ["head", "pages"] {
+    file_details.make_hard_link("./{from}/{name}", "./{to}/{name}")
+  }
+}
+
+test "neither of two stores that share their pages is added to, until one is gone" with scenarios {
+  scenarios.run(main, autostart: false, () => {
+    expect run_command("add h", input: numbered(0, 1)).exit_code == 0
+    copy_by_links("h", "h2")
+    expect run_command("add h", input: numbered(1, 2)) == linked
+    expect run_command("add h2", input: numbered(2, 3)) == linked
+    expect run_command("add h2") == linked
+    for store in ["h", "h2"] {
+      expect run_command("scan {store}") == printed(numbered(0, 1))
+    }
+
+    io.remove_tree("h2")
+    expect run_command("add h", input: numbered(1, 2)) == printed("committed batch 2: 1 added\n")
   })
 }
 
