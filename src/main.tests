@@ -374,6 +374,40 @@ test "neither of two stores that share their pages is added to, until one is gon
 // More than any command makes, on the stores of `with_small_pages`.
 const most_operations = 70
 
+test "whenever a store is copied by links during a batch, no add harms either" with scenarios {
+  set_time_limit(120s)
+  with_small_pages(() => {
+    operation = each(1..=most_operations)
+    (added, paused) = sim.pause_at_file_operation(
+      operation,
+      1m,
+      () => run_command("add s b"),
+      _ => copy_by_links("s", "twin"),
+    )
+
+    if operation == most_operations { expect paused is none }
+    if paused is none { copy_by_links("s", "twin") }
+
+    files = (files_of("s"), files_of("twin"))
+    expect run_command("add twin a") == linked and run_command("add s a") == linked
+    expect (files_of("s"), files_of("twin")) == files
+
+    (without, whole) = (scanned(numbered(0, 8)), scanned(numbered(0, 8) + numbered(18, 22)))
+    expect added == linked or added == printed("committed batch 3: 4 added\n")
+    expect run_command("scan s") == if added == linked { without } else { whole }
+    expect run_command("scan twin")
+      == if files.0 == files.1 and added != linked { whole } else { without }
+  })
+}
+
+fn files_of(store: Str) -> (List<u8>?, List<u8>?) {
+  (contents_of("./{store}/head"), contents_of("./{store}/pages"))
+}
+
+fn contents_of(path: Path) -> List<u8>? {
+  io.read(path) catch io.Error { reason: :missing, .. } { return none }
+}
+
 // Runs a command on the store "s". Just before one of its file operations, or else after it, that
 // store becomes "archive", and one of `numbered(30, 33)` takes its place. Returns what the command
 // did, and whether it got to the first store first, by ending or by holding the writers' lock.

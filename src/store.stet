@@ -8,6 +8,7 @@
 // tests, so neither waits for the other to finish.
 //
 // A run reaches both files through one open folder, since a path may lead to another store later.
+import file_details
 import io
 import ./cursor { Cursor }
 import ./head { Head }
@@ -46,6 +47,12 @@ pub fn add(path: Path, batch: [Observation], new_page_size: PageSize = default_p
       and (saved == base or (saved is none and base.is_new()))
   }
 
+  // Nothing is changed unless, under the lock, no other store was found to share the pages.
+  claim before file_details.metadata_in(_, _) { io.Folder.lock(shared: false) returned _ }
+  claim before io.File.write_at(_, _, _) { found_pages_unshared() }
+  claim before io.File.resize(_, _) { found_pages_unshared() }
+  claim before io.Folder.save(_, _, _, _, _) { found_pages_unshared() }
+
   // Only recovery cuts the file, and only it and the commit replace the head.
   claim never uses io.File.resize except [recover]
   claim never uses io.Folder.save except [recover, commit]
@@ -67,6 +74,11 @@ pub fn add(path: Path, batch: [Observation], new_page_size: PageSize = default_p
   (folder, _writer_lock) = lock_folder(path)
   (base, pages) = recover(folder, new_page_size)
   commit(folder, base, take pages, batch).batches
+}
+
+spec fn found_pages_unshared() -> Bool {
+  last file_details.metadata_in(path: "pages") returned found
+    and if found is some(pages) and pages.kind is :file { pages.links <= 1 }
 }
 
 // The store as of one commit. Batches that are added later don't change it.
