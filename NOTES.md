@@ -12,8 +12,6 @@
   doesn't. Once the restored store has as many observations as the cursor began with, `resume`
   prints newer ones in place of those that were lost, and exits with 0. Refusing it would take a
   saved id for each batch, and so a new format for heads and cursors.
-- **Should `add` refuse a store whose `pages` has a second hard link,** as after `cp -al`? It
-  doesn't. The two stores then share their pages, and adding to either can destroy the other.
 - **Should `add` look for damage before it cuts off an unfinished batch?** It doesn't. If an older
   `head` is put over the right one, `add` cuts off the later batches' pages, even if it then exits
   with 3. Reading the tree first would notice most such heads, but not one whose tree is intact.
@@ -32,6 +30,7 @@
 6. A damaged file or cursor gets an error, and never a wrong answer.
 7. A store or a cursor that an earlier version saved still reads.
 8. A line that was cut short is never stored.
+9. An add never harms another store.
 
 ## Other rules
 
@@ -47,7 +46,8 @@
   began with. A copy of a store counts as the same store.
 - A store can be renamed or replaced while it's in use. A run keeps to the folder that it has
   opened, and an `add` opens the one that has the name when its turn comes.
-- The store's folder may be reached through a symbolic link, but `head` and `pages` can't be links.
+- The store's folder may be reached through a symbolic link, but `head` and `pages` can't be
+  symbolic links. A second hard link to `head` alone is harmless, and is allowed.
 - If `add` commits but can't print, it says so on standard error and exits with 0.
 - A scan that meets a damaged page has already printed the observations before it. It then exits
   with 3, and prints no cursor.

@@ -44,8 +44,11 @@ been cut short, so it refuses the batch. A cut just after a newline can't be not
 count that `add` prints with the one that you expect.
 
 To back up a store that's in use, hold the writers' lock, as in `flock city cp -r city backup`.
-Don't copy it by hard links, and restore both of its files together. Start scans afresh after a
-restore, since an earlier cursor may be accepted and give other observations.
+Restore both of its files together. Start scans afresh after a restore, since an earlier cursor may
+be accepted and give other observations.
+
+Don't copy a store by hard links, as `cp -al` does. While `pages` has more than one, both stores can
+be read, but `add` exits with 1 and changes neither. Remove the other link, or use a real copy.
 
 ## How it works
 
@@ -82,6 +85,8 @@ do so is only tested.
   twice. What a tree holds depends on no other page.
 - **Recovery.** Before a batch, `add` cuts off only pages that the head doesn't count, and saves the
   head just as it found it. The batch's own head counts every earlier page, and each that it wrote.
+- **Hard links.** `add` writes, cuts and saves nothing if, once it has the writers' lock, it finds
+  that `pages` has a second hard link.
 - **Order.** A batch builds on the head that it read after taking the writers' lock. The head is
   replaced only after the new pages are synced, and a batch is reported only after that. Pages are
   freed only after a test of the readers' lock has found no reader.
@@ -110,8 +115,9 @@ do so is only tested.
   with a plain list, on pages of as few as two entries and at both ends of the address range.
 - Batches are all or nothing under a simulated kill, power loss or disk error at each file
   operation, and under real kills. Pairs of commands are run at the same time.
-- A store is replaced by another at each file operation of `add`, `scan` and `check`. A batch that
-  fails, as on a full disk, takes no room from the next.
+- A store is replaced by another at each file operation of `add`, `scan` and `check`, and is
+  copied by hard links at each one of `add`. A batch that fails, as on a full disk, takes no room
+  from the next.
 - A batch is cut short at each of its bytes, and no part of a line is stored.
 - A store (in `src/golden/`) and two cursors that were saved in format 1 still read. Never make them
   again to get a test to pass.

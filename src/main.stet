@@ -42,6 +42,10 @@ fn main() -> u8 {
       io.Error(e) => io.report(1, "apradix: {e}")
       Unreported(e) => io.report(0, "apradix: committed batch {e.batch}, but {e.cause}")
       store.NoStore(_) => io.report(1, "apradix: there's no store in that folder")
+      store.SharedPages(_) => io.report(
+        1,
+        "apradix: the file of pages has another hard link, so this store needs a real copy of it",
+      )
       BadInput(e) => io.report(2, "apradix: {e.message}")
       store.WrongCursor(e) => io.report(2, "apradix: {e.message}")
       Damaged(e) => io.report(3, "apradix: the store is damaged: {e.problem}")

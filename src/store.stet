@@ -22,6 +22,7 @@ import ./tree
 const default_page_size = 4096
 
 pub data NoStore {}
+pub data SharedPages {}
 
 pub table WrongCursor | message: LogLine {
   other_store         | "the cursor is from another store"
@@ -72,6 +73,7 @@ pub fn add(path: Path, batch: [Observation], new_page_size: PageSize = default_p
   }
 
   (folder, _writer_lock) = lock_folder(path)
+  check_unshared(folder)
   (base, pages) = recover(folder, new_page_size)
   commit(folder, base, take pages, batch).batches
 }
@@ -257,6 +259,13 @@ fn lock_folder(path: Path) -> (io.Folder, io.Lock) {
       return (folder, lock)
     }
   }
+}
+
+// Another hard link may be another store's, whose tree uses pages that are free in this one. The
+// head can have such a link, since it's replaced and never written in place.
+fn check_unshared(folder: io.Folder) {
+  pages = file_details.metadata_in(folder, "pages") else return
+  if pages.kind is :file and pages.links > 1 { fail SharedPages {} }
 }
 
 // Returns the committed state, once it's safe to build on, however the last writer ended.
