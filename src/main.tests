@@ -149,6 +149,35 @@ test "each kind of failure has its exit code" with scenarios {
   })
 }
 
+test "an add that's refused for an old head leaves the batches for the right one" with scenarios {
+  scenarios.run(main, autostart: false, () => {
+    expect run_command("add s", input: numbered(0, 1)).exit_code == 0
+    old_head = io.read("s/head")
+    expect run_command("add s", input: numbered(1, 2)).exit_code == 0
+    expect run_command("add s", input: numbered(2, 3)).exit_code == 0
+    right_head = io.read("s/head")
+
+    write_file("s/head", old_head)
+    expect run_command("add s", input: numbered(3, 4))
+      == refused(3, "the store is damaged: page 0 has the wrong checksum")
+
+    write_file("s/head", right_head)
+    expect run_command("check s").exit_code == 0
+    expect run_command("scan s") == printed(numbered(0, 3))
+  })
+}
+
+test "an add leaves files that aren't a store's as they are" with scenarios {
+  scenarios.run(main, autostart: false, () => {
+    write_file("s/head", "not a head\n")
+    write_file("s/pages", "not a page\n")
+    before = files_of("s")
+    expect run_command("add s", input: "00:00:00:00:00:01 1 -50\n")
+      == refused(3, "the store is damaged: the head can't be decoded")
+    expect files_of("s") == before
+  })
+}
+
 test "a batch that's committed doesn't look failed because its report was lost" with scenarios {
   with_survey(() => {
     process = start_command("add s survey")
