@@ -54,6 +54,11 @@ pub fn add(path: Path, batch: [Observation], new_page_size: PageSize = default_p
   claim before io.File.resize(_, _) { found_pages_unshared() }
   claim before io.Folder.save(_, _, _, _, _) { found_pages_unshared() }
 
+  // A store that's reported as damaged has had nothing written, cut off or saved.
+  claim if fails Damaged(_) {
+    io.File.write_at never called and io.File.resize never called and io.Folder.save never called
+  }
+
   // Only recovery cuts the file, and only it and the commit replace the head.
   claim never uses io.File.resize except [recover]
   claim never uses io.Folder.save except [recover, commit]

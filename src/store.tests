@@ -345,3 +345,77 @@ test "a damaged byte anywhere gives an error or the right answer, and a check ag
   expect found == matching(numbered(0, 9), 0, 0)
   expect verified_count() == 9
 }
+
+type Pick = Int where 0 <= it < 1000
+
+type Harm = changed_byte(Pick) | old_head(Pick) | cut_pages(Pick) | no_pages | no_head
+
+// Takes the heads that the store has had.
+fn Harm.apply(self, heads: [List<u8>]) {
+  var pages = io.read("s/pages")
+  match self {
+    :changed_byte(pick) => {
+      pages[pages.size * pick / 1000] ^= 0x04
+      io.save("s/pages", pages)
+    }
+    :old_head(pick) => io.save("s/head", heads[pick % heads.size])
+    :cut_pages(pick) => io.save("s/pages", pages[..pages.size * pick / 1000])
+    :no_pages => io.remove("s/pages")
+    :no_head => io.remove("s/head")
+  }
+}
+
+fn files() -> List<(Text, List<u8>)> {
+  io.list_names("s").map(name => (copy name, io.read("s/{name}")))
+}
+
+// The page that's past the head's count stands for a batch that was killed.
+fn leave_unfinished_page() { io.open_to_write("s/pages").add(List.filled(68, u8(7))) }
+
+// The add may commit, since it needn't meet the damage. Any other failure fails the test.
+fn expect_unchanged_if_damaged(batch: [Observation]) {
+  before = files()
+  _ = add("s", batch) catch Damaged(_) { expect files() == before }
+}
+
+test "an add that reports damage of any kind leaves the files as they were" (
+  size: SmallPage,
+  batches: List<List<Heard>>,
+  harm: Harm,
+  has_reader: Bool,
+  batch: List<Heard>,
+) {
+  _ = add("s", numbered(0, 9), size.bytes)
+  var heads = [io.read("s/head")].map(saved => copy saved)
+  for heard in batches {
+    _ = add("s", batch_of(heard))
+    heads.push(io.read("s/head"))
+  }
+
+  leave_unfinished_page()
+  _reader: Snapshot? = if has_reader { open("s") } else { none }
+  harm.apply(heads)
+  expect_unchanged_if_damaged(batch_of(batch))
+}
+
+// A batch also reads pages whose prefixes cover none of its keys, to fill their spare room.
+test "so does one that meets a damaged page, whichever page that is" (
+  size: SmallPage,
+  stored: List<Heard>,
+  has_reader: Bool,
+  batch: List<Heard>,
+) {
+  _ = add("s", batch_of(stored), size.bytes)
+  _ = add("s", numbered(0, 4))
+  leave_unfinished_page()
+  _reader: Snapshot? = if has_reader { open("s") } else { none }
+
+  (saved, pages) = (open("s").head, io.read("s/pages"))
+  for page in 0..saved.page_count {
+    var damaged = copy pages
+    damaged[page * size.bytes] ^= 0x04
+    io.open_to_write("s/pages").write_at(0, damaged)
+    save_head(store_folder(), saved)
+    expect_unchanged_if_damaged(batch_of(batch))
+  }
+}
