@@ -12,9 +12,6 @@
   doesn't. Once the restored store has as many observations as the cursor began with, `resume`
   prints newer ones in place of those that were lost, and exits with 0. Refusing it would take a
   saved id for each batch, and so a new format for heads and cursors.
-- **Should `add` look for damage before it cuts off an unfinished batch?** It doesn't. If an older
-  `head` is put over the right one, `add` cuts off the later batches' pages, even if it then exits
-  with 3. Reading the tree first would notice most such heads, but not one whose tree is intact.
 - **May an open reader make the file grow without limit?** It does. With one stalled scan, 100
   batches of 1,000 took a store from 65 MB to 494 MB. Later batches reuse that room, but it's never
   given back. Limiting it would take a record of which commit each reader has.
@@ -30,7 +27,7 @@
 6. A damaged file or cursor gets an error, and never a wrong answer.
 7. A store or a cursor that an earlier version saved still reads.
 8. A line that was cut short is never stored.
-9. An add never harms another store.
+9. An add never harms another store, or one that it reports as damaged.
 
 ## Other rules
 
@@ -51,6 +48,8 @@
 - If `add` commits but can't print, it says so on standard error and exits with 0.
 - A scan that meets a damaged page has already printed the observations before it. It then exits
   with 3, and prints no cursor.
+- If a page goes bad after `add` has checked it and begun to write, `add` exits with 1 and not 3,
+  and says that the file has changed.
 - A batch that fails or is killed keeps its room on the disk until the next `add`,
   even an empty one.
 - Otherwise the file of pages never shrinks, and while a reader is open each batch grows it. It

@@ -47,6 +47,11 @@ To back up a store that's in use, hold the writers' lock, as in `flock city cp -
 Restore both of its files together. Start scans afresh after a restore, since an earlier cursor may
 be accepted and give other observations.
 
+An `add` that exits with 3 leaves both files as it found them, so you can still put the right one
+back. But it looks only at the directory pages and those that its batch needs. An old `head` whose
+tree is intact there can't be told from a killed batch, so `add` goes ahead, and the later batches
+are lost for good.
+
 Don't copy a store by hard links, as `cp -al` does. While `pages` has more than one, both stores can
 be read, but `add` exits with 1 and changes neither. Remove the other link, or use a real copy.
 
@@ -56,8 +61,9 @@ A store has two files. `pages` holds the tree in 4,096-byte pages, and `head` na
 
 - **The tree** branches on the bits of the address, and then on those of a serial number, so one
   address can fill many pages. A full page splits at the first bit where its entries differ.
-- **A batch** copies the pages that it changes, syncs them, and then replaces `head` atomically.
-  There's no log to replay. The next batch reuses the old pages, unless a reader is open.
+- **A batch** checks the pages that it will change, copies them, syncs the copies, and then replaces
+  `head` atomically. There's no log to replay. The next batch reuses the old pages, unless a reader
+  is open.
 - **A cursor** holds the next key and the count of observations when the scan began, and no page.
 - **Writers** take turns. Readers see one commit, and don't hold up a writer.
 
@@ -85,6 +91,7 @@ do so is only tested.
   twice. What a tree holds depends on no other page.
 - **Recovery.** Before a batch, `add` cuts off only pages that the head doesn't count, and saves the
   head just as it found it. The batch's own head counts every earlier page, and each that it wrote.
+- **Damage.** An `add` that reports damage has written no page, cut nothing off and saved no head.
 - **Hard links.** `add` writes, cuts and saves nothing if, once it has the writers' lock, it finds
   that `pages` has a second hard link.
 - **Order.** A batch builds on the head that it read after taking the writers' lock. The head is
@@ -111,6 +118,8 @@ do so is only tested.
   never trips it, and where pages split, is only tested.
 - A page's checksum is checked on every read. The head and each cursor have a checksum too. Tests
   damage each byte of a store, and build bad trees and heads whose checksums are good.
+- That `add` meets all the damage in its way before it changes anything, and that it doesn't create
+  a missing `pages`, is tested on generated stores with each page damaged in turn or a file gone.
 - Inserting, splitting and scanning, whole or in pieces with batches between them, are compared
   with a plain list, on pages of as few as two entries and at both ends of the address range.
 - Batches are all or nothing under a simulated kill, power loss or disk error at each file

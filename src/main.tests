@@ -437,6 +437,28 @@ fn contents_of(path: Path) -> List<u8>? {
   io.read(path) catch io.Error { reason: :missing, .. } { return none }
 }
 
+test "if pages go bad during a batch, it reports damage only while it has changed nothing"
+    with scenarios {
+  set_time_limit(120s)
+  with_small_pages(() => {
+    junk = List.filled(io.read("s/pages").size, u8(7))
+    before = files_of("s")
+    (added, spoiled) = sim.pause_at_file_operation(
+      each(1..=most_operations),
+      1m,
+      () => run_command("add s b"),
+      _ => io.open_to_write("s/pages").write_at(0, junk),
+    )
+
+    if added.exit_code == 3 {
+      expect spoiled is not none and files_of("s") == (before.0, junk)
+    } else {
+      expect added == printed("committed batch 3: 4 added\n")
+        or added == refused(1, "\"s/pages\": it has changed since it was read")
+    }
+  })
+}
+
 // Runs a command on the store "s". Just before one of its file operations, or else after it, that
 // store becomes "archive", and one of `numbered(30, 33)` takes its place. Returns what the command
 // did, and whether it got to the first store first, by ending or by holding the writers' lock.

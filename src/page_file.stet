@@ -127,6 +127,9 @@ pub fn PageFile.write_directory(edit self, links: [Link]) -> Link {
   @write(page.encode_directory(links, @page_size), directory_prefix(links), height_above(links))
 }
 
+// Cuts the file back to the pages that are counted.
+pub fn PageFile.cut_off_uncounted(self) { @file.resize(@page_count() * @page_size) }
+
 // Makes all that has been written durable.
 pub fn PageFile.sync(self) { @file.sync() }
 

@@ -39,9 +39,14 @@ pub fn add(path: Path, batch: [Observation], new_page_size: PageSize = default_p
 
   // The batch is committed once, on top of the head that was read under the lock.
   claim before read_head(_) { io.Folder.lock(shared: false) returned _ }
-  claim before commit(_, base, pages, added) {
-    added == batch
-      and pages.page_size == base.page_size
+  claim before commit(_, base, _, added) {
+    added.size == batch.size and every record: Record {
+      added.has(record) == is_from_batch(record, batch, base.observations)
+    }
+  }
+
+  claim before commit(_, base, pages, _) {
+    pages.page_size == base.page_size
       and pages.page_count() == base.page_count
       and not commit called
       and last read_head returned saved
@@ -63,6 +68,15 @@ pub fn add(path: Path, batch: [Observation], new_page_size: PageSize = default_p
   claim never uses io.File.resize except [recover]
   claim never uses io.Folder.save except [recover, commit]
 
+  // Recovery cuts off no committed page, and the head that it saves is the one that was found.
+  claim before io.File.resize(_, size) {
+    last read_head returned saved and if saved is some(found) { size >= found.committed_bytes() }
+  }
+
+  claim before recover(_, base, _) {
+    last read_head returned saved and (saved == base or (saved is none and base.is_new()))
+  }
+
   // Only the commit writes pages, and it starts with every page of the committed tree in use.
   claim never uses io.File.write_at except [commit]
   claim before commit(_, base, pages, _) {
@@ -79,8 +93,20 @@ pub fn add(path: Path, batch: [Observation], new_page_size: PageSize = default_p
 
   (folder, _writer_lock) = lock_folder(path)
   check_unshared(folder)
-  (base, pages) = recover(folder, new_page_size)
-  commit(folder, base, take pages, batch).batches
+  (base, pages) = open_to_add(folder, new_page_size)
+  records = records_of(batch, base.observations)
+
+  // If the head is the wrong one, pages that look free or unfinished hold committed batches. So all
+  // that the batch needs is read before anything is changed.
+  tree.check_insert(pages, base.root, records)
+
+  recover(folder, base, pages)
+  next = commit(folder, base, take pages, records) catch Damaged(_) {
+    // That page was intact a moment ago, so the disk is failing or another program is writing.
+    fail folder.error("pages", :changed)
+  }
+
+  next.batches
 }
 
 spec fn found_pages_unshared() -> Bool {
@@ -105,7 +131,7 @@ pub fn open(path: Path) -> Snapshot {
   // This is asked first because a new store creates its file of pages before its head.
   has_head = folder.exists("head")
   file = folder.open("pages") catch io.Error { reason: :missing, .. } {
-    if has_head { fail Damaged { problem: "the file of pages is missing" } }
+    if has_head { fail missing_pages() }
     fail NoStore {}
   }
 
@@ -273,33 +299,19 @@ fn check_unshared(folder: io.Folder) {
   if pages.kind is :file and pages.links > 1 { fail SharedPages {} }
 }
 
-// Returns the committed state, once it's safe to build on, however the last writer ended.
-fn recover(folder: io.Folder, new_page_size: PageSize) -> (Head, PageFile) {
+// Returns the committed state, and its pages with the free ones marked. It changes neither file.
+fn open_to_add(folder: io.Folder, new_page_size: PageSize) -> (Head, PageFile) {
   // No page is freed unless, since the head was read, there has been a moment with no reader.
   claim before PageFile.reuse_all_but(_, _) { io.File.lock(shared: false) returned _ }
   claim before io.File.lock(_, _, _) { read_head returned _ }
 
-  // It cuts off no committed page, and the head that it saves is the one that it found.
-  claim before io.File.resize(_, size) {
-    last read_head returned saved and if saved is some(found) { size >= found.committed_bytes() }
-  }
-
-  claim before save_head(_, next) {
-    last read_head returned saved and (saved == next or (saved is none and next.is_new()))
-  }
-
   saved = read_head(folder)
   base = saved else Head { store_id: Random.bytes(8).load_le64(0), page_size: new_page_size }
+
+  // Opening it would create it.
+  if base.page_count > 0 and not folder.exists("pages") { fail missing_pages() }
   file = folder.open_to_write("pages")
   check_size(file, base)
-
-  // An unfinished batch is cut off first, since it may have filled the disk. Writing over it isn't
-  // enough anyway, since a block whose sync failed can stay lost. No earlier head has more pages.
-  file.resize(base.committed_bytes())
-
-  // A head that can be read may not be durable yet, if its writer died or its sync failed. Until it
-  // is, a power loss could bring back the one before, whose pages are about to be reused.
-  save_head(folder, base)
 
   // A reader may be in an older tree, whose pages this one no longer uses. Any reader that comes
   // after this test gets this tree or a later one.
@@ -309,6 +321,21 @@ fn recover(folder: io.Folder, new_page_size: PageSize) -> (Head, PageFile) {
 
   (base, pages)
 }
+
+// Makes the committed state safe to build on, however the last writer ended.
+fn recover(folder: io.Folder, base: Head, pages: PageFile) {
+  claim before save_head(_, next) { next == base }
+
+  // An unfinished batch is cut off first, since it may have filled the disk. Writing over it isn't
+  // enough anyway, since a block whose sync failed can stay lost. No earlier head has more pages.
+  pages.cut_off_uncounted()
+
+  // A head that can be read may not be durable yet, if its writer died or its sync failed. Until it
+  // is, a power loss could bring back the one before, whose pages are about to be reused.
+  save_head(folder, base)
+}
+
+fn missing_pages() -> Damaged { Damaged { problem: "the file of pages is missing" } }
 
 fn check_size(pages: io.File, saved: Head) {
   if pages.size() < saved.committed_bytes() {
@@ -322,7 +349,9 @@ fn has_readers(pages: io.File) -> Bool {
   false
 }
 
-fn commit(folder: io.Folder, base: Head, take pages: PageFile, batch: [Observation]) -> Head {
+fn commit(folder: io.Folder, base: Head, take pages: PageFile, records: [Record]) -> Head {
+  proved require every record in records { keys.serial_of(record.key) >= base.observations }
+
   // The head moves only after the new pages are durable, and success means that it has moved.
   claim before io.Folder.save(_, _, _, _, _) { io.File.sync returned _ }
   claim before io.File.write_at(_, _, _) { io.File.sync never called }
@@ -336,7 +365,7 @@ fn commit(folder: io.Folder, base: Head, take pages: PageFile, batch: [Observati
   claim if succeeds {
     save_head(next: result) returned _
       and result.batches == base.batches + 1
-      and result.observations == base.observations + batch.size
+      and result.observations == base.observations + records.size
       and result.store_id == base.store_id
       and result.page_size == base.page_size
   }
@@ -352,8 +381,7 @@ fn commit(folder: io.Folder, base: Head, take pages: PageFile, batch: [Observati
     every record: Record {
       if succeeds and pages.ends_as(image) {
         image.tree_holds(result.root, record)
-          == (image.tree_holds(base.root, record)
-            or is_from_batch(record, batch, base.observations))
+          == (image.tree_holds(base.root, record) or records.has(record))
       }
     }
   }
@@ -372,14 +400,14 @@ fn commit(folder: io.Folder, base: Head, take pages: PageFile, batch: [Observati
     }
   }
 
-  root = tree.insert(edit pages, base.root, records_of(batch, base.observations))
+  root = tree.insert(edit pages, base.root, records)
   pages.sync()
   next = Head {
     ..base,
     page_count: pages.page_count(),
     root,
     batches: base.batches + 1,
-    observations: base.observations + batch.size,
+    observations: base.observations + records.size,
   }
 
   save_head(folder, next)

@@ -172,6 +172,7 @@ test "a store whose file of pages is gone is damaged" {
   _ = add("s", numbered(0, 3))
   io.remove("s/pages")
   expect open("s") fails Damaged { problem: "the file of pages is missing" }
+  expect add("s", []) fails Damaged { problem: "the file of pages is missing" }
 }
 
 test "small batches reuse the pages that earlier ones left" {
@@ -198,11 +199,12 @@ test "an open snapshot keeps its pages while batches are added, and frees them w
 test "a reader that comes during a batch doesn't wait for it, and sees none of it" {
   _ = add("s", numbered(0, 20), 68)
   _ = add("s", numbered(20, 30))
-  (base, pages) = recover(store_folder(), 68)
+  (base, pages) = open_to_add(store_folder(), 68)
+  recover(store_folder(), base, pages)
   snapshot = open("s")
 
   // The first batch reuses pages, since it found no reader. The next has to leave this one's alone.
-  _ = commit(store_folder(), base, take pages, numbered(30, 40))
+  _ = commit(store_folder(), base, take pages, records_of(numbered(30, 40), base.observations))
   _ = add("s", numbered(40, 50))
   expect snapshot.list() == matching(numbered(0, 30), 0, 0)
   expect open("s").list() == matching(numbered(0, 50), 0, 0)
@@ -386,7 +388,7 @@ test "an add that reports damage of any kind leaves the files as they were" (
   batch: List<Heard>,
 ) {
   _ = add("s", numbered(0, 9), size.bytes)
-  var heads = [io.read("s/head")].map(saved => copy saved)
+  var heads: List<List<u8>> = [io.read("s/head")]
   for heard in batches {
     _ = add("s", batch_of(heard))
     heads.push(io.read("s/head"))

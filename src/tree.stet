@@ -30,6 +30,11 @@ pub fn insert(edit pages: PageFile, root: Link?, records: [Record]) -> Link? {
   if links.is_empty() { none } else { seal(edit pages, links) }
 }
 
+// Reads each page that inserting these records would read, to find any damage without writing.
+pub fn check_insert(pages: PageFile, root: Link?, records: [Record]) {
+  check_merge(pages, as_list(root), records)
+}
+
 // Reads the records with keys from `first` to `last`, in order.
 pub type Walk {
   first: Key,
@@ -197,12 +202,35 @@ fn merge(edit pages: PageFile, links: [Link], records: [Record]) -> List<Link> {
     return merge(edit pages, [], interleave(pages.read_leaf(link), records))
   }
 
-  bit = branch_bit(links, records)
-  link_cut = links.partition_point(link => not has_bit(link.prefix.first, bit))
-  record_cut = records.partition_point(record => not has_bit(record.key, bit))
+  (link_cut, record_cut) = cut_at_branch(links, records)
   zeros = merge(edit pages, links[..link_cut], records[..record_cut])
   ones = merge(edit pages, links[link_cut..], records[record_cut..])
   join(edit pages, zeros, ones)
+}
+
+// This has to go wherever `merge` does, which may be to a link that covers none of the records.
+fn check_merge(pages: PageFile, links: [Link], records: [Record]) {
+  if records.is_empty() or links.is_empty() { return }
+  if links is [link] {
+    if link.height > 0 {
+      return check_merge(pages, pages.read_directory(link), records)
+    }
+
+    _ = pages.read_leaf(link)
+    return
+  }
+
+  (link_cut, record_cut) = cut_at_branch(links, records)
+  check_merge(pages, links[..link_cut], records[..record_cut])
+  check_merge(pages, links[link_cut..], records[record_cut..])
+}
+
+// Returns how many of the links, and of the records, are on the lower side of their first branch.
+fn cut_at_branch(links: [Link], records: [Record]) -> (Int, Int) {
+  bit = branch_bit(links, records)
+  link_cut = links.partition_point(link => not has_bit(link.prefix.first, bit))
+  record_cut = records.partition_point(record => not has_bit(record.key, bit))
+  (link_cut, record_cut)
 }
 
 // Returns the first bit that isn't the same in all of the links and records.
