@@ -252,6 +252,30 @@ test "a cursor that's damaged or from elsewhere is refused" with scenarios {
   })
 }
 
+const lost_batches = refused(2, "the cursor's scan began with observations that this store lacks")
+
+// Does what `cp -r from to` does.
+fn copy_store(from: Str, to: Str) {
+  io.make_folders("./{to}")
+  for name in ["head", "pages"] { io.copy_file("./{from}/{name}", "./{to}/{name}") }
+}
+
+test "a cursor is refused by a backup that lacks a batch, though it's been added to"
+    with scenarios {
+  scenarios.run(main, autostart: false, () => {
+    (one, two) = ("00:00:00:00:00:01 1 -50\n", "00:00:00:00:00:02 2 -50\n")
+    expect run_command("add s", input: one + two).exit_code == 0
+    copy_store("s", "backup")
+    expect run_command("add s", input: "00:00:00:00:00:07 7 -50\n").exit_code == 0
+    first = stop_early("scan s -n 1", one)
+    second = stop_early("resume s {first} -n 1", two)
+
+    copy_store("backup", "s")
+    expect run_command("add s", input: "00:00:00:00:00:09 9 -50\n").exit_code == 0
+    for token in [first, second] { expect run_command("resume s {token}") == lost_batches }
+  })
+}
+
 // Returns observations of five addresses, which the time tells apart.
 fn numbered(from: Int, to: Int) -> Text {
   List.filled_by(to - from, i => "00:00:00:00:00:0{(from + i) % 5} {from + i} -50\n").join("")
