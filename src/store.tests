@@ -156,6 +156,94 @@ test "a cursor is refused by another store, and by an older copy of its own" {
   expect older.scan(from, none, _ => {}) fails :later_state
 }
 
+type Copy = Int where 0 <= it < 3
+type Few = Int where 0 <= it <= 2
+
+type Event = add(to: Copy, count: Few) | restore(from: Copy, to: Copy) | begin(on: Copy, limit: Few)
+
+// A cursor, with all that its store held when the scan began and how many it has passed on.
+data Begun { token: Text, held: List<Observation>, taken: Int }
+
+// Copies of one store, with a plain list for each. No two observations are alike.
+data Family { held: List<List<Observation>>, scans: List<Begun> = [], next_time: Int = 0 }
+
+fn path_of(copy_number: Int) -> Path { "./copy{copy_number}" }
+
+fn restore(from: Int, to: Int) {
+  io.make_folders(path_of(to))
+  for name in ["head", "pages"] {
+    io.save("{path_of(to)}/{name}", io.read("{path_of(from)}/{name}"))
+  }
+}
+
+fn Family.new(page_size: PageSize) -> Family {
+  _ = add(path_of(0), [], page_size)
+  for to in 1..3 { restore(0, to) }
+  Family { held: [[], [], []] }
+}
+
+fn Family.apply(edit self, event: Event) {
+  match event {
+    :add(to, count) => {
+      batch = numbered(@next_time, @next_time + count)
+      _ = add(path_of(to), batch)
+      @held[to].extend(batch)
+      @next_time += count
+    }
+    :restore(from, to) => {
+      restore(from, to)
+      @held[to] = @held[from]
+    }
+    :begin(on, limit) => {
+      snapshot = open(path_of(on))
+      if snapshot.scan(snapshot.begin(prefix(0, 0)), limit, _ => {}) is some(rest) {
+        @scans.push(Begun { token: rest.token(), held: @held[on], taken: limit })
+      }
+    }
+  }
+}
+
+// Tries each cursor on each copy, in two pieces, so that a cursor from `resume` is tried too.
+fn Family.expect_right_answers(self) {
+  for begun in @scans {
+    for on, held in @held {
+      from = cursor.from_token(begun.token) else panic("the token doesn't read back")
+      has_all = begun.held.all(one => held.has(one))
+      snapshot = open(path_of(on))
+      var found = List<Observation>()
+      rest = snapshot.scan(from, 1, one => found.push(one)) catch WrongCursor(_) {
+        expect not has_all and found.is_empty()
+        continue
+      }
+
+      if rest is some(next) {
+        expect snapshot.scan(next, none, one => found.push(one)) is none
+      }
+
+      expect has_all and found == matching(begun.held, 0, 0)[begun.taken..]
+    }
+  }
+}
+
+test "a copy goes on with a cursor if it has all that the scan began with, and otherwise refuses" (
+  size: SmallPage,
+  events: List<Event>,
+) {
+  set_time_limit(120s)
+  var family = Family.new(size.bytes)
+  for event in events { family.apply(event) }
+  family.expect_right_answers()
+
+  // Each copy then grows past every cursor, so that no count tells them apart.
+  for on in 0..3 { family.apply(:begin(on, 0)) }
+  longest = family.held.map(held => held.size).max() else 0
+  for to in 0..3 {
+    while family.held[to].size <= longest { family.apply(:add(to, 1)) }
+  }
+
+  family.expect_right_answers()
+}
+
 // A cursor from another store is refused only if their ids differ.
 test "all 64 bits of a store's id are random" {
   var ones: u64 = 0, zeros: u64 = 0
