@@ -1,6 +1,7 @@
 // The small file that says what's committed. Replacing it is the one step that commits a batch.
 import bytes { Bytes }
 import ./checksummed
+import ./history { History }
 import ./keys { Serial }
 import ./page { Link, PageSize }
 import ./space { PageCount }
@@ -15,12 +16,17 @@ pub data Head {
   root: Link? = none,
   batches: Size = 0,
   observations: Serial = 0,  // this is also the next serial number
+  history: History = History {},
 }
 
 Head is Bytes { is_saved = true }
 
 pub spec fn Head.is_new(self) -> Bool {
-  @page_count == 0 and @root is none and @batches == 0 and @observations == 0
+  @page_count == 0
+    and @root is none
+    and @batches == 0
+    and @observations == 0
+    and @history == History {}
 }
 
 pub fn Head.committed_bytes(self) -> Int { @page_count * @page_size }

@@ -607,3 +607,13 @@ test "cursors that were saved in format 1 still resume where they stopped" with 
       == printed(saved_line(143) + saved_line(148))
   })
 }
+
+test "they still resume after batches that have ids" with scenarios {
+  with_saved_store(() => {
+    for index in 200..203 {
+      expect run_command("add s", input: saved_line(index)).exit_code == 0
+    }
+
+    expect run_command("resume s {saved_scan_cursor}") == printed(saved_rows(150)[70..].join(""))
+  })
+}

@@ -27,6 +27,7 @@ pub data SharedPages {}
 pub table WrongCursor | message: LogLine {
   other_store         | "the cursor is from another store"
   later_state         | "the cursor is from a later state of this store"
+  lost_batches        | "the cursor's scan began with observations that this store lacks"
 }
 
 // Stores all of the batch or none of it, and returns its number, counting from 1. It creates the
@@ -150,7 +151,7 @@ pub fn Snapshot.begin(self, prefix: Prefix) -> Cursor {
     result.wants(key) == (prefix.covers(key) and keys.serial_of(key) < @head.observations)
   }
 
-  cursor.begin(@head.store_id, prefix, @head.observations)
+  cursor.begin(@head.store_id, prefix, @head.observations, @head.history.last)
 }
 
 spec fn Snapshot.is_source_of(self, begun: Cursor) -> Bool {
@@ -209,6 +210,9 @@ pub fn Snapshot.scan<E>(
 
   if from.store_id != @head.store_id { fail WrongCursor.other_store }
   if from.horizon > @head.observations { fail WrongCursor.later_state }
+  if not @head.history.includes(@head.observations, from.horizon, from.last_batch) {
+    fail WrongCursor.lost_batches
+  }
 
   var walk = tree.Walk.new(@head.root, from.first, from.last), emitted = 0
   while walk.next(@pages) is some(record) {
@@ -401,6 +405,12 @@ fn commit(folder: io.Folder, base: Head, take pages: PageFile, records: [Record]
   }
 
   root = tree.insert(edit pages, base.root, records)
+  next_history = if records.is_empty() {
+    base.history
+  } else {
+    base.history.followed_by(Int.wrap(Random.bytes(8).load_le64(0)), base.observations)
+  }
+
   pages.sync()
   next = Head {
     ..base,
@@ -408,6 +418,7 @@ fn commit(folder: io.Folder, base: Head, take pages: PageFile, records: [Record]
     root,
     batches: base.batches + 1,
     observations: base.observations + records.size,
+    history: next_history,
   }
 
   save_head(folder, next)

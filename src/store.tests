@@ -1,4 +1,5 @@
 import system { FakeDisk }
+import ./history
 import ./samples { Sample, SmallPage }
 
 with Fs, Disk, FileInfo, FileControl = FakeDisk.new()
@@ -244,6 +245,32 @@ test "a copy goes on with a cursor if it has all that the scan began with, and o
   family.expect_right_answers()
 }
 
+// Leaves the store as a version that gave batches no ids would have.
+fn add_without_id(path: Path, batch: [Observation]) {
+  _ = add(path, batch)
+  save_head(io.Folder.open_to_edit(path), Head { ..open(path).head, history: history.History {} })
+}
+
+test "batches with ids don't stand in for those without, nor the other way around" {
+  add_without_id(path_of(0), numbered(0, 2))
+  restore(0, 1)
+  in_both = open(path_of(0)).begin(prefix(0, 0))
+  add_without_id(path_of(0), numbered(2, 3))
+  _ = add(path_of(1), numbered(3, 4))
+  (without_id, with_id) =
+    (open(path_of(0)).begin(prefix(0, 0)), open(path_of(1)).begin(prefix(0, 0)))
+  for time in 4..4 + each(0..3) {
+    for on in 0..2 { _ = add(path_of(on), numbered(time, time + 1)) }
+  }
+
+  expect open(path_of(1)).scan(without_id, none, _ => {}) fails :lost_batches
+  expect open(path_of(0)).scan(with_id, none, _ => {}) fails :lost_batches
+  expect open(path_of(0)).scan(without_id, none, _ => {}) is none
+  for on in 0..2 {
+    expect open(path_of(on)).scan(in_both, none, _ => {}) is none
+  }
+}
+
 // A cursor from another store is refused only if their ids differ.
 test "all 64 bits of a store's id are random" {
   var ones: u64 = 0, zeros: u64 = 0
@@ -254,6 +281,18 @@ test "all 64 bits of a store's id are random" {
   }
 
   expect ones == u64.max_value() and zeros == u64.max_value()
+}
+
+test "so are those of a batch's id" {
+  var ones = 0, zeros = 0
+  for time in 0..40 {
+    _ = add("s", numbered(time, time + 1))
+    id = open("s").head.history.last else panic("the batch has no id")
+    ones |= id
+    zeros |= ~id
+  }
+
+  expect ones == -1 and zeros == -1
 }
 
 test "a store whose file of pages is gone is damaged" {
@@ -370,7 +409,8 @@ test "a batch that fails, wherever it stops, takes no room from the next" {
 
 test "a check notices a tree with more or fewer observations than its head counts" {
   _ = add("s", numbered(0, 6), 68)
-  saved = open("s").head
+  snapshot = open("s")
+  saved = snapshot.head
   save_head(store_folder(), Head { ..saved, observations: 7 })
   expect open("s").verify() fails Damaged { problem: "observation 6 is missing" }
   save_head(store_folder(), Head { ..saved, observations: 5 })
@@ -398,7 +438,8 @@ fn verified_count() -> Int { open("s").verify().observations }
 // this page. Every checksum on the way to that link is good.
 fn store_with_second_link_to(page: u32) {
   _ = add("s", numbered(0, 4), 68)
-  saved = open("s").head
+  snapshot = open("s")
+  saved = snapshot.head
   var pages = PageFile.new(io.open_to_write("s/pages"), saved.page_size, saved.page_count)
   [first, second] = pages.read_directory(saved.root else panic("the store is empty"))
     else panic("the root doesn't have two links")
@@ -500,7 +541,8 @@ test "so does one that meets a damaged page, whichever page that is" (
   leave_unfinished_page()
   _reader: Snapshot? = if has_reader { open("s") } else { none }
 
-  (saved, pages) = (open("s").head, io.read("s/pages"))
+  snapshot = open("s")
+  (saved, pages) = (snapshot.head, io.read("s/pages"))
   for page in 0..saved.page_count {
     var damaged = copy pages
     damaged[page * size.bytes] ^= 0x04
