@@ -5,6 +5,7 @@ import ./history { History }
 import ./keys { Serial }
 import ./page { Link, PageSize }
 import ./space { PageCount }
+import ./tree
 
 // The number is the version of the pages' layout.
 const magic = "apradix 1\n"
@@ -28,6 +29,9 @@ pub spec fn Head.is_new(self) -> Bool {
     and @observations == 0
     and @history == History {}
 }
+
+// Returns the links that lead to every page in use.
+pub fn Head.roots(self) -> List<Link> { tree.as_list(@root) + tree.as_list(@history.older) }
 
 pub fn Head.committed_bytes(self) -> Int { @page_count * @page_size }
 

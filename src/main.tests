@@ -307,6 +307,19 @@ test "so is one that splits a page of the real size" with scenarios {
   })
 }
 
+test "so is one that moves ids from the head to their tree" with scenarios {
+  set_time_limit(120s)
+  with_small_pages(() => {
+    token = stop_early("lookup s 000000000001 -n 1", numbered(1, 2))
+    for time in 30..35 {
+      expect run_command("add s", input: numbered(time, time + 1)).exit_code == 0
+    }
+
+    expect head.decode(io.read("s/head")) is some(saved) and saved.history.recent.size == 3
+    check_all_or_nothing("add s b", reads: ["check s", "resume s {token}"])
+  })
+}
+
 test "so is the batch that creates a store" with scenarios {
   set_time_limit(120s)
   with_survey(() => check_all_or_nothing("add t survey", reads: ["scan t"]))

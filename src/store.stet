@@ -1,5 +1,5 @@
 // A store is a folder with two files: `pages`, which holds the tree, and `head`, which names its
-// root.
+// root. They also hold the history of its batches (see history.stet).
 //
 // A batch writes only to pages that the head doesn't lead to, syncs them, and then replaces the
 // head in one atomic step. So a crash leaves the old tree or the new one, with nothing to replay.
@@ -78,14 +78,15 @@ pub fn add(path: Path, batch: [Observation], new_page_size: PageSize = default_p
     last read_head returned saved and (saved == base or (saved is none and base.is_new()))
   }
 
-  // Only the commit writes pages, and it starts with every page of the committed tree in use.
+  // Only the commit writes pages, and it starts with every page of the committed trees in use.
   claim never uses io.File.write_at except [commit]
   claim before commit(_, base, pages, _) {
     every image: Image {
       every number: u32 {
         if pages.reads_as(image)
             and number < base.page_count
-            and image.tree_uses(base.root, number) {
+            and (image.tree_uses(base.root, number)
+              or image.tree_uses(base.history.older, number)) {
           pages.is_used(number)
         }
       }
@@ -100,6 +101,7 @@ pub fn add(path: Path, batch: [Observation], new_page_size: PageSize = default_p
   // If the head is the wrong one, pages that look free or unfinished hold committed batches. So all
   // that the batch needs is read before anything is changed.
   tree.check_insert(pages, base.root, records)
+  base.history.check_next(pages)
 
   recover(folder, base, pages)
   next = commit(folder, base, take pages, records) catch Damaged(_) {
@@ -210,7 +212,7 @@ pub fn Snapshot.scan<E>(
 
   if from.store_id != @head.store_id { fail WrongCursor.other_store }
   if from.horizon > @head.observations { fail WrongCursor.later_state }
-  if not @head.history.includes(@head.observations, from.horizon, from.last_batch) {
+  if not @head.history.includes(@pages, @head.observations, from.horizon, from.last_batch) {
     fail WrongCursor.lost_batches
   }
 
@@ -252,9 +254,9 @@ pub fn Snapshot.scan<E>(
 
 pub data Summary { batches: Int, observations: Int, levels: Int, used_pages: Int, free_pages: Int }
 
-// Reads every page of the tree, and fails unless it holds each committed observation just once.
+// Reads every page in use, and fails unless the tree holds each committed observation just once.
 pub fn Snapshot.verify(self) -> Summary {
-  used_pages = tree.live_pages(@pages, @head.root).count(is_live => is_live)
+  used_pages = tree.live_pages(@pages, @head.roots()).count(is_live => is_live)
 
   // The head's count sets the size of a list below, so it mustn't be believed without a limit.
   if @head.observations > used_pages * @pages.capacity() {
@@ -273,6 +275,10 @@ pub fn Snapshot.verify(self) -> Summary {
   if is_seen.find(false) is some(serial) {
     fail Damaged { problem: "observation {serial} is missing" }
   }
+
+  // Each page of the history is checked as it's read.
+  var marks = tree.Walk.new(@head.history.older, everything.first, everything.last())
+  while marks.next(@pages) is not none {}
 
   Summary {
     batches: @head.batches,
@@ -321,7 +327,7 @@ fn open_to_add(folder: io.Folder, new_page_size: PageSize) -> (Head, PageFile) {
   // after this test gets this tree or a later one.
   may_reuse = not has_readers(file)
   var pages = PageFile.new(take file, base.page_size, base.page_count)
-  if may_reuse { pages.reuse_all_but(tree.live_pages(pages, base.root)) }
+  if may_reuse { pages.reuse_all_but(tree.live_pages(pages, base.roots())) }
 
   (base, pages)
 }
@@ -408,7 +414,7 @@ fn commit(folder: io.Folder, base: Head, take pages: PageFile, records: [Record]
   next_history = if records.is_empty() {
     base.history
   } else {
-    base.history.followed_by(Int.wrap(Random.bytes(8).load_le64(0)), base.observations)
+    base.history.followed_by(edit pages, Int.wrap(Random.bytes(8).load_le64(0)), base.observations)
   }
 
   pages.sync()

@@ -245,6 +245,23 @@ test "a copy goes on with a cursor if it has all that the scan began with, and o
   family.expect_right_answers()
 }
 
+test "a cursor outlasts any number of batches, and the head stays small" {
+  var family = Family.new(68)
+  for batches in 0..60 {
+    family.apply(:add(0, 1))
+    if batches % 7 == 0 { family.apply(:begin(0, 0)) }
+    if batches == 25 { family.apply(:restore(0, 1)) }
+    expect io.read("copy0/head").size < 200
+  }
+
+  for _ in 0..40 { family.apply(:add(1, 1)) }
+  expect open("copy1").head.history.older is some(root) and root.height >= 2
+  family.expect_right_answers()
+  for on in 0..2 {
+    expect open(path_of(on)).verify().observations == family.held[on].size
+  }
+}
+
 // Leaves the store as a version that gave batches no ids would have.
 fn add_without_id(path: Path, batch: [Observation]) {
   _ = add(path, batch)
@@ -302,12 +319,22 @@ test "a store whose file of pages is gone is damaged" {
   expect add("s", []) fails Damaged { problem: "the file of pages is missing" }
 }
 
+fn history_pages() -> List<Int> {
+  snapshot = open("s")
+  is_live = tree.live_pages(snapshot.pages, tree.as_list(snapshot.head.history.older))
+  List.filled_by(is_live.size, page => page).filter(page => is_live[page])
+}
+
 test "small batches reuse the pages that earlier ones left" {
   _ = add("whole", numbered(0, 200), 128)
   for time in 0..200 { _ = add("s", numbered(time, time + 1), 128) }
 
   expect open("s").list() == matching(numbered(0, 200), 0, 0)
-  expect open("s").head.page_count <= open("whole").head.page_count + 5
+
+  // Only "s" has a history's tree, whose last change freed a page at each of its levels.
+  older = open("s").head.history.older else panic("the history has no tree")
+  for_history = history_pages().size + Int(older.height) + 1
+  expect open("s").head.page_count - for_history <= open("whole").head.page_count + 5
 }
 
 test "an open snapshot keeps its pages while batches are added, and frees them when it closes" {
@@ -549,5 +576,34 @@ test "so does one that meets a damaged page, whichever page that is" (
     io.open_to_write("s/pages").write_at(0, damaged)
     save_head(store_folder(), saved)
     expect_unchanged_if_damaged(batch_of(batch))
+  }
+}
+
+test "damage to the history is reported by a check, and harms no cursor and no store" {
+  set_time_limit(120s)
+  var cursors = List<Cursor>()
+  for time in 0..each(5, 13, 14) {
+    _ = add("s", numbered(time, time + 1), 68)
+    cursors.push(open("s").begin(prefix(0, 0)))
+  }
+
+  numbers = history_pages()
+  expect not numbers.is_empty()
+  io.open_to_write("s/pages").write_at(numbers[each(0..numbers.size)] * 68, [0xff])
+  expect verified_count() fails Damaged { .. }
+
+  for from in cursors {
+    var found = List<Observation>()
+    _ = resume(from.token(), none, edit found) catch Damaged(_) {
+      expect found.is_empty()
+      continue
+    }
+
+    expect found == matching(numbered(0, from.horizon), 0, 0)
+  }
+
+  for time in 20..24 {
+    leave_unfinished_page()
+    expect_unchanged_if_damaged(numbered(time, time + 1))
   }
 }

@@ -120,22 +120,23 @@ pub fn Walk.next(edit self, pages: PageFile) -> Record? {
   }
 }
 
-// Returns whether the tree uses each page of the file. It reads the directories, but no leaf.
-pub fn live_pages(pages: PageFile, root: Link?) -> List<Bool> {
+// Returns whether these trees use each page of the file. It reads the directories, but no leaf.
+pub fn live_pages(pages: PageFile, roots: [Link]) -> List<Bool> {
   claim every image: Image {
     every number: u32 {
       if succeeds and pages.reads_as(image) {
-        (number < result.size and result[number]) == image.tree_uses(root, number)
+        (number < result.size and result[number])
+          == any root in roots { image.leads_to(root, number) }
       }
     }
   }
 
-  var is_live = List.filled(pages.page_count(), false), pending = as_list(root)
+  var is_live = List.filled(pages.page_count(), false), pending = copy roots
   while pending.pop() is some(link) {
     invariant every image: Image {
       every number: u32 {
         if pages.reads_as(image) {
-          image.tree_uses(root, number)
+          (any root in roots { image.leads_to(root, number) })
             == ((number < is_live.size and is_live[number])
               or any next in pending { image.leads_to(next, number) })
         }
@@ -161,7 +162,7 @@ fn overlaps(prefix: Prefix, first: Key, last: Key) -> Bool {
   prefix.first <= last and first <= prefix.last()
 }
 
-fn as_list(root: Link?) -> List<Link> {
+pub fn as_list(root: Link?) -> List<Link> {
   if root is some(link) { [link] } else { [] }
 }
 

@@ -1,0 +1,77 @@
+// Which batches a store has had, so that it can tell whether it has those that a scan began with.
+//
+// A count of observations can't say, since a restored copy reaches the same count by other batches.
+// So each batch gets a random id. A batch is committed on top of just one state, so a copy that has
+// it has all the batches before it too. An empty batch gets none, since no scan would miss it.
+//
+// The newest ids are in the head. To keep that small, they move a page at a time to a tree of their
+// own, in the same file as the observations.
+import ./keys { Serial }
+import ./page { Link, Record }
+import ./page_file { PageFile }
+import ./tree
+
+pub type BatchId = Int
+
+// A batch, and how many observations the store had after it.
+pub data Mark { observations: Serial, id: BatchId }
+
+pub data History {
+  last: BatchId? = none,    // none until a batch has an id
+  without_ids: Serial = 0,  // once one has, how many observations came from versions that gave none
+  recent: List<Mark> = [],  // the batches just before the last, in order
+  older: Link? = none,      // the root of the tree that has the rest
+}
+
+// Says whether a store that has `observations` now once had `horizon`, with that last batch.
+pub fn History.includes(
+  self,
+  pages: PageFile,
+  observations: Serial,
+  horizon: Serial,
+  last: BatchId?,
+) -> Bool {
+  id = last else return horizon <= if @last is none { observations } else { @without_ids }
+  mark = Mark { observations: horizon, id }
+  if (horizon == observations and id == @last) or @recent.has(mark) { return true }
+
+  wanted = mark.record()
+  var walk = tree.Walk.new(@older, wanted.key, wanted.key)
+  while walk.next(pages) is some(record) {
+    if record == wanted { return true }
+  }
+
+  false
+}
+
+// Returns the history after one more batch, in a store that had this many observations before it.
+pub fn History.followed_by(
+  self,
+  edit pages: PageFile,
+  id: BatchId,
+  observations: Serial,
+) -> History {
+  previous = @last else return History { ..self, last: id, without_ids: observations }
+  moved = @overflow(pages)
+  History {
+    ..self,
+    last: id,
+    recent: @recent[moved.size..] + [Mark { observations, id: previous }],
+    older: tree.insert(edit pages, @older, moved),
+  }
+}
+
+// Reads each page that `followed_by` would read, to find any damage without writing.
+pub fn History.check_next(self, pages: PageFile) {
+  tree.check_insert(pages, @older, @overflow(pages))
+}
+
+// Returns what the next batch moves from the head to the tree.
+fn History.overflow(self, pages: PageFile) -> List<Record> {
+  if @recent.size < pages.capacity() { [] } else { @recent.map(mark => mark.record()) }
+}
+
+// The tree's pages are laid out for observations, so the id goes where a time would.
+fn Mark.record(self) -> Record {
+  Record { key: keys.key_of(0, @observations), time: @id, signal: 0 }
+}
