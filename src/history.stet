@@ -6,6 +6,7 @@
 //
 // The newest ids are in the head. To keep that small, they move a page at a time to a tree of their
 // own, in the same file as the observations.
+import ./image { Image }
 import ./keys { Serial }
 import ./page { Link, Record }
 import ./page_file { PageFile }
@@ -23,6 +24,26 @@ pub data History {
   older: Link? = none,      // the root of the tree that has the rest
 }
 
+// Says whether the history names this batch, as one of those before the last.
+pub spec fn History.has_earlier(self, image: Image, mark: Mark) -> Bool {
+  @recent.has(mark) or image.tree_holds(@older, mark.record())
+}
+
+// What `includes` means, going by what the file holds.
+pub spec fn History.passed_through(
+  self,
+  image: Image,
+  observations: Serial,
+  horizon: Serial,
+  last: BatchId?,
+) -> Bool {
+  match last {
+    some(id) => (horizon == observations and id == @last)
+      or @has_earlier(image, Mark { observations: horizon, id })
+    none => horizon <= if @last is none { observations } else { @without_ids }
+  }
+}
+
 // Says whether a store that has `observations` now once had `horizon`, with that last batch.
 pub fn History.includes(
   self,
@@ -31,6 +52,12 @@ pub fn History.includes(
   horizon: Serial,
   last: BatchId?,
 ) -> Bool {
+  claim every image: Image {
+    if succeeds and pages.reads_as(image) {
+      result == @passed_through(image, observations, horizon, last)
+    }
+  }
+
   id = last else return horizon <= if @last is none { observations } else { @without_ids }
   mark = Mark { observations: horizon, id }
   if (horizon == observations and id == @last) or @recent.has(mark) { return true }
@@ -38,6 +65,18 @@ pub fn History.includes(
   wanted = mark.record()
   var walk = tree.Walk.new(@older, wanted.key, wanted.key)
   while walk.next(pages) is some(record) {
+    invariant every image: Image {
+      every stored: Record {
+        if pages.reads_as(image) and walk.has_left(image, stored) {
+          image.tree_holds(@older, stored)
+        }
+      }
+    }
+
+    invariant every image: Image {
+      if pages.reads_as(image) and image.tree_holds(@older, wanted) { walk.has_left(image, wanted) }
+    }
+
     if record == wanted { return true }
   }
 
@@ -51,6 +90,16 @@ pub fn History.followed_by(
   id: BatchId,
   observations: Serial,
 ) -> History {
+  // It forgets no batch, and makes none up.
+  claim every image: Image {
+    every mark: Mark {
+      if succeeds and pages.ends_as(image) {
+        result.has_earlier(image, mark)
+          == (@has_earlier(image, mark) or (mark.observations == observations and mark.id == @last))
+      }
+    }
+  }
+
   previous = @last else return History { ..self, last: id, without_ids: observations }
   moved = @overflow(pages)
   History {

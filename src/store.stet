@@ -153,11 +153,21 @@ pub fn Snapshot.begin(self, prefix: Prefix) -> Cursor {
     result.wants(key) == (prefix.covers(key) and keys.serial_of(key) < @head.observations)
   }
 
+  // The cursor names this state, by its count and its last batch.
+  claim result.horizon == @head.observations and result.last_batch == @head.history.last
+  claim every image: Image {
+    @is_source_of(result) and has_batches_of(@head, image, result)
+  }
+
   cursor.begin(@head.store_id, prefix, @head.observations, @head.history.last)
 }
 
 spec fn Snapshot.is_source_of(self, begun: Cursor) -> Bool {
   begun.store_id == @head.store_id and begun.horizon <= @head.observations
+}
+
+spec fn has_batches_of(state: Head, image: Image, begun: Cursor) -> Bool {
+  state.history.passed_through(image, state.observations, begun.horizon, begun.last_batch)
 }
 
 // Passes on the cursor's observations in address order, and stops after `limit` if there is one.
@@ -204,6 +214,27 @@ pub fn Snapshot.scan<E>(
   claim before emit_record(_, _) { @is_source_of(from) }
   claim if succeeds {
     @is_source_of(from) and if result is some(rest) { @is_source_of(rest) }
+  }
+
+  // It answers only if this store has the batch that the scan began with, and refuses only if not.
+  claim before emit_record(_, _) {
+    every image: Image {
+      if @pages.reads_as(image) { has_batches_of(@head, image, from) }
+    }
+  }
+
+  claim every image: Image {
+    if succeeds and @pages.reads_as(image) { has_batches_of(@head, image, from) }
+  }
+
+  claim every image: Image {
+    if fails WrongCursor(_) and not emit_record called and @pages.reads_as(image) {
+      not (@is_source_of(from) and has_batches_of(@head, image, from))
+    }
+  }
+
+  claim if succeeds and result is some(rest) {
+    rest.horizon == from.horizon and rest.last_batch == from.last_batch
   }
 
   // It stops early only at its limit, and never goes past it.
@@ -409,6 +440,19 @@ fn commit(folder: io.Folder, base: Head, take pages: PageFile, records: [Record]
       }
     }
   }
+
+  // The store still takes each cursor that it did, and any other that it now takes is this batch's.
+  claim every image: Image {
+    every begun: Cursor {
+      if succeeds and pages.ends_as(image) {
+        has_batches_of(result, image, begun)
+          == (has_batches_of(base, image, begun)
+            or (begun.horizon == result.observations and begun.last_batch == result.history.last))
+      }
+    }
+  }
+
+  claim if succeeds and not records.is_empty() { result.history.last is not none }
 
   root = tree.insert(edit pages, base.root, records)
   next_history = if records.is_empty() {
