@@ -37,3 +37,31 @@ for command in scan check; do
   "$PROGRAM" $command store > /dev/full 2> error || code=$?
   echo "$code $(cat error)" | grep -x '1 apradix: "standard output": the disk is full'
 done
+
+# A copy by hard links can be read, but neither store is added to until it's gone.
+cp -al store linked
+for name in store linked; do
+  code=0
+  "$PROGRAM" add $name batch 2> error || code=$?
+  echo "$code $(cat error)" | grep '^1 .*another hard link'
+  "$PROGRAM" check $name > /dev/null
+done
+rm -r linked
+
+# Two copies go their own ways, for long enough that the cursor's batch leaves the head. They end
+# with the same observations but one, and only the copy that has that one takes the cursor.
+cp -r store backup
+echo '00:00:00:00:00:07 7 -50' | "$PROGRAM" add store > /dev/null
+echo '00:00:00:00:00:09 9 -50' | "$PROGRAM" add backup > /dev/null
+"$PROGRAM" scan store > expected
+cursor=$("$PROGRAM" scan store --limit 0 | sed 's/^cursor //')
+for time in $(seq 200); do
+  for name in store backup; do
+    echo "00:00:00:00:00:01 $time -50" | "$PROGRAM" add $name > /dev/null
+  done
+done
+
+"$PROGRAM" resume store "$cursor" | cmp - expected
+code=0
+"$PROGRAM" resume backup "$cursor" > found 2> error || code=$?
+echo "$code $(cat found error)" | grep '^2 apradix: .*this store lacks$'
