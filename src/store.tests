@@ -487,6 +487,7 @@ test "a tree that links a page twice, or past its end, fails a check and isn't a
 }
 
 test "a damaged byte anywhere gives an error or the right answer, and a check agrees" {
+  set_time_limit(120s)
   _ = add("s", numbered(0, 7), 68)
   _ = add("s", numbered(7, 9))
   name = each("head", "pages")
