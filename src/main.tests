@@ -630,3 +630,30 @@ test "they still resume after batches that have ids" with scenarios {
     expect run_command("resume s {saved_scan_cursor}") == printed(saved_rows(150)[70..].join(""))
   })
 }
+
+// The last version that didn't list its batches saved these, so never make them again either. The
+// store is `saved_line` 0 to 9 in one batch, and 10 to 14 in another. Both batches have ids.
+const head_with_ids: [u8] = embed "golden/head-with-ids"
+const pages_with_ids: [u8] = embed "golden/pages-with-ids"
+
+// From `scan s -n 3`, between the batches.
+const cursor_with_id = "85fd14c090929af8bbfeff1f25ec49d42d0add71621a3c2b1a1f0600000000005e4d0a621b"
+  + "ffffffff1fffffffffffffffff1fc4d8af45cf5bc41afdd5e6da"
+
+fn with_store_with_ids(scene: fn()) {
+  scenarios.run(main, autostart: false, () => {
+    write_file("s/head", head_with_ids)
+    write_file("s/pages", pages_with_ids)
+    scene()
+  })
+}
+
+test "a store and a cursor that were saved with batch ids still work" with scenarios {
+  with_store_with_ids(() => {
+    expect run_command("scan s") == printed(saved_rows(15).join(""))
+    expect run_command("add s", input: saved_line(15)) == printed("committed batch 3: 1 added\n")
+    expect run_command("scan s") == printed(saved_rows(16).join(""))
+    expect run_command("resume s {cursor_with_id}") == printed(saved_rows(10)[3..].join(""))
+    expect run_command("check s").exit_code == 0
+  })
+}
