@@ -53,7 +53,7 @@
 - If `add` or `withdraw` has done its work, now or earlier, but can't print, it says so on standard
   error and exits with 0.
 - A scan that meets a damaged page has already printed the observations before it. It then exits
-  with 3, and prints no cursor. `batches` may likewise have printed the earlier batches.
+  with 3, and prints no cursor.
 - If a page goes bad after a writer has checked it and begun to write, it exits with 1 and not 3,
   and says that the file has changed.
 - A batch that fails or is killed keeps its room on the disk until the next batch, even an empty

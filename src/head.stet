@@ -1,7 +1,9 @@
 // The small file that says what's committed. Replacing it is the one step that commits a batch.
 import bytes { Bytes }
+import ./catalog { Catalog }
 import ./checksummed
 import ./history { History }
+import ./image { Image }
 import ./keys { Serial }
 import ./page { Link, PageSize }
 import ./space { PageCount }
@@ -18,6 +20,7 @@ pub data Head {
   batches: Size = 0,
   observations: Serial = 0,  // this is also the next serial number
   history: History = History {},
+  catalog: Catalog = Catalog {},
 }
 
 Head is Bytes { is_saved = true }
@@ -28,10 +31,20 @@ pub spec fn Head.is_new(self) -> Bool {
     and @batches == 0
     and @observations == 0
     and @history == History {}
+    and @catalog == Catalog {}
+}
+
+// Says whether any of the committed trees uses this page.
+pub spec fn Head.uses(self, image: Image, number: u32) -> Bool {
+  image.tree_uses(@root, number)
+    or image.tree_uses(@history.older, number)
+    or image.tree_uses(@catalog.batches, number)
 }
 
 // Returns the links that lead to every page in use.
-pub fn Head.roots(self) -> List<Link> { tree.as_list(@root) + tree.as_list(@history.older) }
+pub fn Head.roots(self) -> List<Link> {
+  tree.as_list(@root) + tree.as_list(@history.older) + @catalog.roots()
+}
 
 pub fn Head.committed_bytes(self) -> Int { @page_count * @page_size }
 

@@ -18,6 +18,7 @@ type Command =
   | lookup(store: cli.File, address: Text, Paging)  // print one address's observations
   | scan(store: cli.File, prefix: Text?, Paging)    // print those under aa:bb, aa:c0/10 or bits:101
   | resume(store: cli.File, cursor: Text, Paging)   // go on from where a --limit stopped
+  | batches(store: cli.File)                        // list the batches
   | check(store: cli.File)                          // verify every page, and print the store's size
 
 data Paging {
@@ -61,6 +62,7 @@ fn run(command: Command) {
     :lookup(folder, address, paging) => scan(folder.path(), read_address(address), paging)
     :scan(folder, prefix, paging) => scan(folder.path(), read_prefix(prefix else "bits:"), paging)
     :resume(folder, token, paging) => resume(folder.path(), read_cursor(token), paging)
+    :batches(folder) => list_batches(folder.path())
     :check(folder) => check(folder.path())
   }
 }
@@ -138,6 +140,13 @@ fn print_scan(snapshot: store.Snapshot, from: Cursor, paging: Paging) {
   io.with_stdout(print => {
     rest = snapshot.scan(from, paging.limit, seen => print(notation.format_observation(seen)))
     if rest is some(next) { print("cursor {next.token()}\n") }
+  })
+}
+
+fn list_batches(folder: Path) {
+  batches = store.open(folder).batches()
+  io.with_stdout(print => {
+    for batch in batches { print(notation.format_batch(batch)) }
   })
 }
 

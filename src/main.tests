@@ -63,7 +63,23 @@ test "a check prints the store's size" with scenarios {
   with_survey(() => {
     expect run_command("add s survey").exit_code == 0
     expect run_command("check s")
-      == printed("batches 2\nobservations 8\nlevels 1\nused-pages 1\nfree-pages 1\n")
+      == printed("batches 2\nobservations 8\nlevels 1\nused-pages 2\nfree-pages 2\n")
+  })
+}
+
+test "a listing has each batch's count and its least and greatest times" with scenarios {
+  with_survey(() => {
+    (least, most) = (Int.min_value(), Int.max_value())
+    expect run_command("add s").exit_code == 0
+    expect run_command("add s", input: "000000000001 0 1\n").exit_code == 0
+    expect run_command("add s", input: "000000000001 {most} 1\n000000000002 {least} 1\n").exit_code
+      == 0
+    expect run_command("batches s") == printed(
+      "1 - 4 1700000000 1700000003 kept\n2 - 0 - - kept\n"
+        + "3 - 1 0 0 kept\n4 - 2 {least} {most} kept\n"
+    )
+
+    expect run_command("batches t") == refused(1, "there's no store in that folder")
   })
 }
 
@@ -438,7 +454,7 @@ test "neither of two stores that share their pages is added to, until one is gon
 }
 
 // More than any command makes, on the stores of `with_small_pages`.
-const most_operations = 70
+const most_operations = 100
 
 test "whenever a store is copied by links during a batch, no add harms either" with scenarios {
   set_time_limit(120s)
@@ -655,5 +671,13 @@ test "a store and a cursor that were saved with batch ids still work" with scena
     expect run_command("scan s") == printed(saved_rows(16).join(""))
     expect run_command("resume s {cursor_with_id}") == printed(saved_rows(10)[3..].join(""))
     expect run_command("check s").exit_code == 0
+  })
+}
+
+test "batches that earlier versions added aren't listed, and later ones are" with scenarios {
+  with_store_with_ids(() => {
+    expect run_command("batches s") == printed("")
+    expect run_command("add s", input: numbered(4, 7)).exit_code == 0
+    expect run_command("batches s") == printed("3 - 3 4 6 kept\n")
   })
 }

@@ -1,4 +1,5 @@
-// How addresses, prefixes and observations are written.
+// How addresses, prefixes, observations and batches are written.
+import ./catalog { Batch }
 import ./keys { Address, Prefix, address_bits }
 import ./observation { Observation }
 
@@ -25,6 +26,11 @@ pub fn parse_observation(line: [u8]) -> Observation {
 
 pub fn format_observation(seen: Observation) -> Text {
   "{format_address(seen.address)} {seen.time} {seen.signal}\n"
+}
+
+pub fn format_batch(batch: Batch) -> Text {
+  times = if batch.count() == 0 { "- -" } else { "{batch.earliest} {batch.latest}" }
+  "{batch.number} - {batch.count()} {times} kept\n"
 }
 
 pub fn parse_address(text: [u8]) -> Address? {

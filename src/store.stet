@@ -1,5 +1,6 @@
 // A store is a folder with two files: `pages`, which holds the tree, and `head`, which names its
-// root. They also hold the history of its batches (see history.stet).
+// root. They also hold the history of its batches (see history.stet), and a catalog of them (see
+// catalog.stet).
 //
 // A batch writes only to pages that the head doesn't lead to, syncs them, and then replaces the
 // head in one atomic step. So a crash leaves the old tree or the new one, with nothing to replay.
@@ -10,6 +11,7 @@
 // A run reaches both files through one open folder, since a path may lead to another store later.
 import file_details
 import io
+import ./catalog { Batch }
 import ./cursor { Cursor }
 import ./head { Head }
 import ./image { Image }
@@ -40,13 +42,13 @@ pub fn add(path: Path, batch: [Observation], new_page_size: PageSize = default_p
 
   // The batch is committed once, on top of the head that was read under the lock.
   claim before read_head(_) { io.Folder.lock(shared: false) returned _ }
-  claim before commit(_, base, _, added) {
+  claim before commit(_, base, _, added, _) {
     added.size == batch.size and every record: Record {
       added.has(record) == is_from_batch(record, batch, base.observations)
     }
   }
 
-  claim before commit(_, base, pages, _) {
+  claim before commit(_, base, pages, _, _) {
     pages.page_size == base.page_size
       and pages.page_count() == base.page_count
       and not commit called
@@ -80,13 +82,10 @@ pub fn add(path: Path, batch: [Observation], new_page_size: PageSize = default_p
 
   // Only the commit writes pages, and it starts with every page of the committed trees in use.
   claim never uses io.File.write_at except [commit]
-  claim before commit(_, base, pages, _) {
+  claim before commit(_, base, pages, _, _) {
     every image: Image {
       every number: u32 {
-        if pages.reads_as(image)
-            and number < base.page_count
-            and (image.tree_uses(base.root, number)
-              or image.tree_uses(base.history.older, number)) {
+        if pages.reads_as(image) and number < base.page_count and base.uses(image, number) {
           pages.is_used(number)
         }
       }
@@ -97,14 +96,16 @@ pub fn add(path: Path, batch: [Observation], new_page_size: PageSize = default_p
   check_unshared(folder)
   (base, pages) = open_to_add(folder, new_page_size)
   records = records_of(batch, base.observations)
+  entry = Batch.new(base.batches + 1, base.observations, batch)
 
   // If the head is the wrong one, pages that look free or unfinished hold committed batches. So all
   // that the batch needs is read before anything is changed.
   tree.check_insert(pages, base.root, records)
   base.history.check_next(pages)
+  base.catalog.check_next(pages, entry)
 
   recover(folder, base, pages)
-  next = commit(folder, base, take pages, records) catch Damaged(_) {
+  next = commit(folder, base, take pages, records, entry) catch Damaged(_) {
     // That page was intact a moment ago, so the disk is failing or another program is writing.
     fail folder.error("pages", :changed)
   }
@@ -283,6 +284,9 @@ pub fn Snapshot.scan<E>(
   none
 }
 
+// Returns the batches by number, apart from any that earlier versions added.
+pub fn Snapshot.batches(self) -> List<Batch> { @head.catalog.list(@pages) }
+
 pub data Summary { batches: Int, observations: Int, levels: Int, used_pages: Int, free_pages: Int }
 
 // Reads every page in use, and fails unless the tree holds each committed observation just once.
@@ -310,6 +314,7 @@ pub fn Snapshot.verify(self) -> Summary {
   // Each page of the history is checked as it's read.
   var marks = tree.Walk.new(@head.history.older, everything.first, everything.last())
   while marks.next(@pages) is not none {}
+  _ = @batches()
 
   Summary {
     batches: @head.batches,
@@ -390,7 +395,13 @@ fn has_readers(pages: io.File) -> Bool {
   false
 }
 
-fn commit(folder: io.Folder, base: Head, take pages: PageFile, records: [Record]) -> Head {
+fn commit(
+  folder: io.Folder,
+  base: Head,
+  take pages: PageFile,
+  records: [Record],
+  entry: Batch,
+) -> Head {
   proved require every record in records { keys.serial_of(record.key) >= base.observations }
 
   // The head moves only after the new pages are durable, and success means that it has moved.
@@ -461,6 +472,7 @@ fn commit(folder: io.Folder, base: Head, take pages: PageFile, records: [Record]
     base.history.followed_by(edit pages, Int.wrap(Random.bytes(8).load_le64(0)), base.observations)
   }
 
+  next_catalog = base.catalog.followed_by(edit pages, entry)
   pages.sync()
   next = Head {
     ..base,
@@ -469,6 +481,7 @@ fn commit(folder: io.Folder, base: Head, take pages: PageFile, records: [Record]
     batches: base.batches + 1,
     observations: base.observations + records.size,
     history: next_history,
+    catalog: next_catalog,
   }
 
   save_head(folder, next)

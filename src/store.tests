@@ -319,11 +319,12 @@ test "a store whose file of pages is gone is damaged" {
   expect add("s", []) fails Damaged { problem: "the file of pages is missing" }
 }
 
-fn history_pages() -> List<Int> {
-  snapshot = open("s")
-  is_live = tree.live_pages(snapshot.pages, tree.as_list(snapshot.head.history.older))
+fn pages_under(roots: [Link]) -> List<Int> {
+  is_live = tree.live_pages(open("s").pages, roots)
   List.filled_by(is_live.size, page => page).filter(page => is_live[page])
 }
+
+fn history_pages() -> List<Int> { pages_under(tree.as_list(open("s").head.history.older)) }
 
 test "small batches reuse the pages that earlier ones left" {
   _ = add("whole", numbered(0, 200), 128)
@@ -331,10 +332,13 @@ test "small batches reuse the pages that earlier ones left" {
 
   expect open("s").list() == matching(numbered(0, 200), 0, 0)
 
-  // Only "s" has a history's tree, whose last change freed a page at each of its levels.
-  older = open("s").head.history.older else panic("the history has no tree")
-  for_history = history_pages().size + Int(older.height) + 1
-  expect open("s").head.page_count - for_history <= open("whole").head.page_count + 5
+  // Only "s" has a history's tree and a long catalog. The last change to each freed a page at each
+  // of its levels.
+  snapshot = open("s")
+  saved = snapshot.head
+  others = tree.as_list(saved.history.older) + saved.catalog.roots()
+  for_others = pages_under(others).size + others.sum(root => Int(root.height) + 1)
+  expect saved.page_count - for_others <= open("whole").head.page_count + 5
 }
 
 test "an open snapshot keeps its pages while batches are added, and frees them when it closes" {
@@ -358,7 +362,8 @@ test "a reader that comes during a batch doesn't wait for it, and sees none of i
   snapshot = open("s")
 
   // The first batch reuses pages, since it found no reader. The next has to leave this one's alone.
-  _ = commit(store_folder(), base, take pages, records_of(numbered(30, 40), base.observations))
+  entry = Batch.new(3, 30, numbered(30, 40))
+  _ = commit(store_folder(), base, take pages, records_of(numbered(30, 40), 30), entry)
   _ = add("s", numbered(40, 50))
   expect snapshot.list() == matching(numbered(0, 30), 0, 0)
   expect open("s").list() == matching(numbered(0, 50), 0, 0)
@@ -477,7 +482,7 @@ fn store_with_second_link_to(page: u32) {
 
 // Such a tree has lost its link to page 1, which a batch would take to be free and write over.
 test "a tree that links a page twice, or past its end, fails a check and isn't added to" {
-  (page, problem) = each((u32(0), "page 0 is linked twice"), (4, "page 4 was never committed"))
+  (page, problem) = each((u32(0), "page 0 is linked twice"), (7, "page 7 was never committed"))
   store_with_second_link_to(page)
   before = (io.read("s/head"), io.read("s/pages"))
 
@@ -490,6 +495,7 @@ test "a damaged byte anywhere gives an error or the right answer, and a check ag
   set_time_limit(120s)
   _ = add("s", numbered(0, 7), 68)
   _ = add("s", numbered(7, 9))
+  batches = open("s").batches()
   name = each("head", "pages")
   var contents = io.read("s/{name}")
   contents[each(0..contents.size)] ^= 0x04
@@ -500,8 +506,14 @@ test "a damaged byte anywhere gives an error or the right answer, and a check ag
     return
   }
 
-  // The byte was in a free page.
   expect found == matching(numbered(0, 9), 0, 0)
+  listed = open("s").batches() catch Damaged(_) {
+    expect verified_count() fails Damaged { .. }
+    return
+  }
+
+  // The byte was in a free page.
+  expect listed == batches
   expect verified_count() == 9
 }
 

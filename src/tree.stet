@@ -120,6 +120,17 @@ pub fn Walk.next(edit self, pages: PageFile) -> Record? {
   }
 }
 
+// Returns the records with keys from `first` to `last`, in order.
+pub fn between(pages: PageFile, root: Link?, first: Key, last: Key) -> List<Record> {
+  var walk = Walk.new(root, first, last), found = List<Record>()
+  while walk.next(pages) is some(record) { found.push(record) }
+  found
+}
+
+pub fn all(pages: PageFile, root: Link?) -> List<Record> {
+  between(pages, root, 0, Prefix.new(0, 0).last())
+}
+
 // Returns whether these trees use each page of the file. It reads the directories, but no leaf.
 pub fn live_pages(pages: PageFile, roots: [Link]) -> List<Bool> {
   claim every image: Image {
