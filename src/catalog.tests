@@ -1,11 +1,66 @@
+import codec
+import io
+import system { FakeDisk }
+
+with Fs, Disk, FileInfo, FileControl = FakeDisk.new()
+
+fn batch_named(number: BatchNumber, name: Name?) -> Batch {
+  Batch { number, name, first: 3, end: 5, earliest: -2, latest: 9 }
+}
+
 test "a batch reads back as it was written" (batch: Batch) {
   in_order = Batch { ..batch, end: max(batch.first, batch.end) }
   expect batch_from(in_order.records()) == in_order
 }
 
+test "so does a name of each size" {
+  batch = batch_named(7, "z0123456789-._A".repeat(5)[..each(1..=64)])
+  expect batch_from(batch.records()) == batch
+}
+
 test "records that no batch would be written as are refused" {
-  records = Batch { number: 7, first: 3, end: 5, earliest: -2, latest: 9 }.records()
-  expect batch_from(records[..3]) fails Damaged { .. }
+  records = batch_named(7, each<Name?>(none, "north-east")).records()
+  expect batch_from(records[..records.size - 1]) fails Damaged { .. }
   expect batch_from(records[..3] + [field(7, 4, 9)]) fails Damaged { .. }
+  expect batch_from(records + [field(7, 9, 0)]) fails Damaged { .. }
   expect batch_from([field(7, 0, each(-1, 6))] + records[1..]) fails Damaged { .. }
+}
+
+// Existing stores hold these bytes, so they can't change.
+test "the layout of a batch is fixed" {
+  batch = batch_named(7, "north-east")
+  expect (batch.records() + batch.index_records()).map(
+    record => codec.hex(page.encode_leaf([record], 46)[2..24])
+  )
+    == [
+      "000000000007" + "000000000000" + "0000000000000003" + "0000",
+      "000000000007" + "000000000001" + "0000000000000005" + "0000",
+      "000000000007" + "000000000002" + "fffffffffffffffe" + "0000",
+      "000000000007" + "000000000003" + "0000000000000009" + "0000",
+      "000000000007" + "000000000004" + "6e6f7274682d6561" + "000a",
+      "000000000007" + "000000000005" + "7374000000000000" + "000a",
+      "00008468f866" + "000000000007" + "0000000000000000" + "0000",
+    ]
+}
+
+test "names with the same hash are told apart" {
+  (one, other) = ("vrsvxkqp", "edknxurb")
+  expect hash(one) == hash(other)
+
+  var pages = PageFile.new(io.open_to_write("pages"), 68, 0)
+  first = Catalog {}.followed_by(edit pages, batch_named(1, one))
+  expect first.named(pages, other) is none
+
+  both = first.followed_by(edit pages, batch_named(2, other))
+  expect both.named(pages, one)?.number == 1 and both.named(pages, other)?.number == 2
+}
+
+test "a check notices a name that's missing from the index, or that has no batch" {
+  var pages = PageFile.new(io.open_to_write("pages"), 68, 0)
+  first = Catalog {}.followed_by(edit pages, batch_named(1, "a"))
+  both = first.followed_by(edit pages, batch_named(2, "b"))
+  expect both.verify(pages).size == 2
+  expect Catalog { ..both, names: first.names }.verify(pages) fails Damaged { .. }
+  expect Catalog { ..first, names: both.names }.verify(pages) fails Damaged { .. }
+  expect Catalog { ..first, names: both.names }.named(pages, "b") fails Damaged { .. }
 }

@@ -39,6 +39,7 @@ pub spec fn Head.uses(self, image: Image, number: u32) -> Bool {
   image.tree_uses(@root, number)
     or image.tree_uses(@history.older, number)
     or image.tree_uses(@catalog.batches, number)
+    or image.tree_uses(@catalog.names, number)
 }
 
 // Returns the links that lead to every page in use.

@@ -3,6 +3,7 @@ import cli
 import io
 import streams
 import system
+import ./batch_name { Name }
 import ./cursor { Cursor }
 import ./keys { Prefix }
 import ./notation
@@ -14,22 +15,27 @@ const byte_order_mark = "\u{feff}"
 
 // Indexes wireless signal observations by hardware address.
 type Command =
-  | add(store: cli.File, file: cli.File?)           // commit a batch of ADDRESS TIME SIGNAL lines
+  | add(store: cli.File, file: cli.File?, Naming)   // commit a batch of ADDRESS TIME SIGNAL lines
   | lookup(store: cli.File, address: Text, Paging)  // print one address's observations
   | scan(store: cli.File, prefix: Text?, Paging)    // print those under aa:bb, aa:c0/10 or bits:101
   | resume(store: cli.File, cursor: Text, Paging)   // go on from where a --limit stopped
   | batches(store: cli.File)                        // list the batches
   | check(store: cli.File)                          // verify every page, and print the store's size
 
+data Naming {
+  name: Text?,  // name the batch, so that adding it again stores nothing
+}
+
 data Paging {
   limit: Size?,  // stop after N observations, and print a cursor if there are more
 }
 
 Command is cli.Cli
+Naming is cli.Cli { name as "--name NAME" }
 Paging is cli.Cli { limit as "-n --limit N" }
 
 type BadInput { message: LogLine }
-type Unreported { batch: Int, cause: io.Error }
+type Unreported { done: LogLine, cause: io.Error }
 
 // The claims about trees take every such call to be on the file of pages (see image.stet). One on
 // another file would make their condition false, and leave them saying nothing.
@@ -41,13 +47,15 @@ fn main() -> u8 {
   run(command) catch failure {
     return match failure {
       io.Error(e) => io.report(1, "apradix: {e}")
-      Unreported(e) => io.report(0, "apradix: committed batch {e.batch}, but {e.cause}")
+      Unreported(e) => io.report(0, "apradix: {e.done}, but {e.cause}")
       store.NoStore(_) => io.report(1, "apradix: there's no store in that folder")
       store.SharedPages(_) => io.report(
         1,
         "apradix: the file of pages has another hard link, so this store needs a real copy of it",
       )
       BadInput(e) => io.report(2, "apradix: {e.message}")
+      store.NameTaken(e) =>
+        io.report(2, "apradix: batch {e.batch} has that name, and different observations")
       store.WrongCursor(e) => io.report(2, "apradix: {e.message}")
       Damaged(e) => io.report(3, "apradix: the store is damaged: {e.problem}")
     }
@@ -58,7 +66,8 @@ fn main() -> u8 {
 
 fn run(command: Command) {
   match command {
-    :add(folder, file) => add(folder.path(), file?.path())
+    :add(folder, file, naming) =>
+      add(folder.path(), file?.path(), naming.name.map(name => read_name(name)))
     :lookup(folder, address, paging) => scan(folder.path(), read_address(address), paging)
     :scan(folder, prefix, paging) => scan(folder.path(), read_prefix(prefix else "bits:"), paging)
     :resume(folder, token, paging) => resume(folder.path(), read_cursor(token), paging)
@@ -68,15 +77,19 @@ fn run(command: Command) {
 }
 
 // The whole batch is read first, so a bad line stores nothing and a slow pipe holds no lock.
-fn add(folder: Path, file: Path?) {
+fn add(folder: Path, file: Path?, name: Name?) {
   // A batch is reported only once it's committed.
   claim before io.write_stdout(_) { store.add returned _ }
 
-  batch = read_batch(file)
-  number = store.add(folder, batch)
-  io.write_stdout("committed batch {number}: {batch.size} added\n") catch e {
-    // Otherwise the user would add the batch again.
-    fail Unreported { batch: number, cause: e }
+  print_receipt(store.add(folder, read_batch(file), name: name), "committed", "added")
+}
+
+fn print_receipt(receipt: store.Receipt, verb: LogLine, effect: Str) {
+  already: LogLine = if receipt.is_repeat { "already " } else { "" }
+  done: LogLine = "{already}{verb} batch {receipt.batch}"
+  io.write_stdout("{done}: {receipt.count} {effect}\n") catch e {
+    // Otherwise the user would take it to have failed, and might add a batch again.
+    fail Unreported { done, cause: e }
   }
 }
 
@@ -108,6 +121,12 @@ fn each_line_with_ending<E>(file: Path?, handle: fn([u8]) fails E) {
 
     if not has_line { return }
     handle(lines.line_with_ending())
+  }
+}
+
+fn read_name(text: Str) -> Name {
+  Name.of(text) else fail BadInput {
+    message: "a name is 1 to 64 ASCII letters, digits, dots, underscores and hyphens, begins with a letter or digit, and isn't all digits",
   }
 }
 

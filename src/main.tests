@@ -83,6 +83,46 @@ test "a listing has each batch's count and its least and greatest times" with sc
   })
 }
 
+fn different(batch: Int) -> CommandResult {
+  refused(2, "batch {batch} has that name, and different observations")
+}
+
+test "a named batch is stored once, however it's spelled" with scenarios {
+  with_survey(() => {
+    (one, two) = ("00:00:00:00:00:0b 30 -61\n", "00:00:00:00:00:01 10 -70\n")
+    expect run_command("add s --name north", input: one + two)
+      == printed("committed batch 2: 2 added\n")
+    expect run_command("add s --name empty") == printed("committed batch 3: 0 added\n")
+
+    files = files_of("s")
+    respelled = "00000000000B +30 -061\r\n\n00-00-00-00-00-01  10 -70\n"
+    expect run_command("add --name north s", input: respelled)
+      == printed("already committed batch 2: 2 added\n")
+    expect run_command("add s --name empty") == printed("already committed batch 3: 0 added\n")
+    expect run_command("add s --name empty", input: one) == different(3)
+    expect run_command("add s --name north", input: one + "x\n")
+      == refused(2, "line 2: expected ADDRESS TIME SIGNAL")
+
+    changes = [two.replace("01", "02"), two.replace("10", "11"), two.replace("70", "71")]
+    for input in ["", one, two + one, one + two + two] + changes.map(line => one + line) {
+      expect run_command("add s --name north", input) == different(2)
+    }
+
+    expect files_of("s") == files
+    expect run_command("add s --name North", input: two) == printed("committed batch 4: 1 added\n")
+    expect run_command("batches s").stdout.lines()[1..]
+      == ["2 north 2 10 30 kept", "3 empty 0 - - kept", "4 North 1 10 10 kept"]
+  })
+}
+
+test "a bad name is refused, and creates no store" with scenarios {
+  scenarios.run(main, autostart: false, () => {
+    added = run_command("add s --name={each("", "12", "-a", ".a", "a/b", "é", "a".repeat(65))}")
+    expect added.exit_code == 2 and added.stderr.starts_with("apradix: a name is 1 to 64 ")
+    expect not io.exists("s")
+  })
+}
+
 test "a batch with a bad line stores nothing" with scenarios {
   with_survey(() => {
     expect run_command("add s", input: "000000000001 1 1\n\n000000000002 1\n")

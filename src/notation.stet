@@ -30,7 +30,7 @@ pub fn format_observation(seen: Observation) -> Text {
 
 pub fn format_batch(batch: Batch) -> Text {
   times = if batch.count() == 0 { "- -" } else { "{batch.earliest} {batch.latest}" }
-  "{batch.number} - {batch.count()} {times} kept\n"
+  "{batch.number} {batch.name else "-"} {batch.count()} {times} kept\n"
 }
 
 pub fn parse_address(text: [u8]) -> Address? {

@@ -11,7 +11,8 @@
 // A run reaches both files through one open folder, since a path may lead to another store later.
 import file_details
 import io
-import ./catalog { Batch }
+import ./batch_name { Name }
+import ./catalog { Batch, BatchNumber }
 import ./cursor { Cursor }
 import ./head { Head }
 import ./image { Image }
@@ -32,13 +33,24 @@ pub table WrongCursor | message: LogLine {
   lost_batches        | "the cursor's scan began with observations that this store lacks"
 }
 
-// Stores all of the batch or none of it, and returns its number, counting from 1. It creates the
+// The batch that has this name already has other observations.
+pub data NameTaken { batch: BatchNumber }
+
+// The batch that a writer was asked about, and whether an earlier run had already done the work.
+pub data Receipt { batch: BatchNumber, count: Int, is_repeat: Bool }
+
+// Stores all of the batch or none of it, unless it's already stored under this name. It creates the
 // store if there isn't one. When it returns, the batch will survive a kill or a power loss.
-pub fn add(path: Path, batch: [Observation], new_page_size: PageSize = default_page_size) -> Int {
+pub fn add(
+  path: Path,
+  batch: [Observation],
+  new_page_size: PageSize = default_page_size,
+  name: Name? = none,
+) -> Receipt {
   // No page is written until this is the only writer, and the head that it builds on is durable.
   claim before io.File.write_at(_, _, _) { io.Folder.lock(shared: false) returned _ }
   claim before io.File.write_at(_, _, _) { io.Folder.save(durable: true) returned _ }
-  claim if succeeds { commit returned _ }
+  claim if succeeds and not result.is_repeat { commit returned _ }
 
   // The batch is committed once, on top of the head that was read under the lock.
   claim before read_head(_) { io.Folder.lock(shared: false) returned _ }
@@ -95,8 +107,14 @@ pub fn add(path: Path, batch: [Observation], new_page_size: PageSize = default_p
   (folder, _writer_lock) = lock_folder(path)
   check_unshared(folder)
   (base, pages) = open_to_add(folder, new_page_size)
+  if name is some(wanted) and base.catalog.named(pages, wanted) is some(earlier) {
+    if not is_same_batch(base, pages, earlier, batch) { fail NameTaken { batch: earlier.number } }
+
+    return confirm(folder, pages, earlier)
+  }
+
   records = records_of(batch, base.observations)
-  entry = Batch.new(base.batches + 1, base.observations, batch)
+  entry = Batch.new(base.batches + 1, name, base.observations, batch)
 
   // If the head is the wrong one, pages that look free or unfinished hold committed batches. So all
   // that the batch needs is read before anything is changed.
@@ -105,12 +123,26 @@ pub fn add(path: Path, batch: [Observation], new_page_size: PageSize = default_p
   base.catalog.check_next(pages, entry)
 
   recover(folder, base, pages)
-  next = commit(folder, base, take pages, records, entry) catch Damaged(_) {
+  _ = commit(folder, base, take pages, records, entry) catch Damaged(_) {
     // That page was intact a moment ago, so the disk is failing or another program is writing.
     fail folder.error("pages", :changed)
   }
 
-  next.batches
+  Receipt { batch: entry.number, count: entry.count(), is_repeat: false }
+}
+
+// Serial numbers give the order, so it's compared with the observations themselves, and not a hash.
+fn is_same_batch(base: Head, pages: PageFile, earlier: Batch, batch: [Observation]) -> Bool {
+  earlier.count() == batch.size and tree.has_all(pages, base.root, records_of(batch, earlier.first))
+}
+
+// Vouches for an earlier run's work, which may not be durable yet if that run died or its sync
+// failed, or if the store was just copied. It changes neither file.
+fn confirm(folder: io.Folder, pages: PageFile, batch: Batch) -> Receipt {
+  pages.sync()
+  folder.sync("head")
+  folder.sync()
+  Receipt { batch: batch.number, count: batch.count(), is_repeat: true }
 }
 
 spec fn found_pages_unshared() -> Bool {
@@ -314,7 +346,7 @@ pub fn Snapshot.verify(self) -> Summary {
   // Each page of the history is checked as it's read.
   var marks = tree.Walk.new(@head.history.older, everything.first, everything.last())
   while marks.next(@pages) is not none {}
-  _ = @batches()
+  _ = @head.catalog.verify(@pages)
 
   Summary {
     batches: @head.batches,

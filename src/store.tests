@@ -42,7 +42,7 @@ test "a scan agrees with a plain list" (
 ) {
   var added = List<Observation>()
   for index, heard in batches {
-    expect add("s", batch_of(heard), size.bytes) == index + 1
+    expect add("s", batch_of(heard), size.bytes).batch == index + 1
     added.append(batch_of(heard))
     expect open("s").list(probe.address(), bits) == matching(added, probe.address(), bits)
     expect open("s").verify().observations == added.size
@@ -58,7 +58,7 @@ test "identical observations are all kept" {
 
 test "a store exists once a batch is added, even an empty one" {
   expect open("s") fails NoStore {}
-  expect add("s", []) == 1
+  expect add("s", []).batch == 1
   expect open("s").list().is_empty()
 }
 
@@ -362,7 +362,7 @@ test "a reader that comes during a batch doesn't wait for it, and sees none of i
   snapshot = open("s")
 
   // The first batch reuses pages, since it found no reader. The next has to leave this one's alone.
-  entry = Batch.new(3, 30, numbered(30, 40))
+  entry = Batch.new(3, none, 30, numbered(30, 40))
   _ = commit(store_folder(), base, take pages, records_of(numbered(30, 40), 30), entry)
   _ = add("s", numbered(40, 50))
   expect snapshot.list() == matching(numbered(0, 30), 0, 0)
@@ -416,7 +416,7 @@ test "after a batch that fills the disk, a small one still commits" {
   Fs.free_bytes = 100_000
   expect add("s", numbered(6, 10_000)) fails io.Error { reason: :full, .. }
 
-  expect add("s", numbered(6, 7)) == 2
+  expect add("s", numbered(6, 7)).batch == 2
   expect open("s").list() == matching(numbered(0, 7), 0, 0)
 }
 

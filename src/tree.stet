@@ -6,7 +6,7 @@
 // A full directory splits at a branch too, and the branch moves up to the directory above.
 import io
 import ./image { Image }
-import ./keys { BitIndex, Key, Prefix, has_bit }
+import ./keys { Address, BitIndex, Key, Prefix, has_bit }
 import ./page { Link, Record }
 import ./page_file { PageFile, directory_prefix, height_above }
 
@@ -120,15 +120,29 @@ pub fn Walk.next(edit self, pages: PageFile) -> Record? {
   }
 }
 
-// Returns the records with keys from `first` to `last`, in order.
-pub fn between(pages: PageFile, root: Link?, first: Key, last: Key) -> List<Record> {
-  var walk = Walk.new(root, first, last), found = List<Record>()
+// Returns every record, in order.
+pub fn all(pages: PageFile, root: Link?) -> List<Record> { list(pages, root, Prefix.new(0, 0)) }
+
+// Returns the records whose keys have this address, in order.
+pub fn under(pages: PageFile, root: Link?, address: Address) -> List<Record> {
+  list(pages, root, Prefix.new(keys.key_of(address, 0), keys.address_bits))
+}
+
+fn list(pages: PageFile, root: Link?, prefix: Prefix) -> List<Record> {
+  var walk = Walk.new(root, prefix.first, prefix.last()), found = List<Record>()
   while walk.next(pages) is some(record) { found.push(record) }
   found
 }
 
-pub fn all(pages: PageFile, root: Link?) -> List<Record> {
-  between(pages, root, 0, Prefix.new(0, 0).last())
+// Says whether the tree has each of these records, which are in order. It reads no page twice.
+pub fn has_all(pages: PageFile, root: Link?, records: [Record]) -> Bool {
+  var walk = Walk.new(root, 0, Prefix.new(0, 0).last())
+  for record in records {
+    walk.first = record.key
+    if walk.next(pages) != record { return false }
+  }
+
+  true
 }
 
 // Returns whether these trees use each page of the file. It reads the directories, but no leaf.

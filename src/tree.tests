@@ -1,7 +1,6 @@
 import io
 import random
 import system { FakeDisk }
-import ./keys { Address }
 import ./samples { Sample, SmallPage }
 
 with Fs, Disk, FileInfo, FileControl = FakeDisk.new()
@@ -117,4 +116,21 @@ test "a lookup reads one page at each level of a large tree" {
   record = tree.added[1234]
   expect walk(tree.pages, root, Prefix.new(record.key, 48)) == [record]
   expect root.height <= 4 and Disk.read_at.calls.size - reads_before <= root.height + 1
+}
+
+test "a tree has some records only if it has each of them exactly" (
+  size: SmallPage,
+  samples: List<(Sample, Bool)>,
+) {
+  var tree = empty_tree("pages", size.bytes)
+  tree.add(samples.map(((sample, _)) => sample.address()))
+  chosen = tree.all().filter(record => samples[record.time].1)
+  expect has_all(tree.pages, tree.root, chosen)
+
+  for index, record in chosen {
+    absent = keys.key_of(keys.address_of(record.key), samples.size)
+    for other in [Record { ..record, signal: 1 }, Record { ..record, key: absent }] {
+      expect not has_all(tree.pages, tree.root, chosen[..index] + [other])
+    }
+  }
 }
