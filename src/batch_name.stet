@@ -5,6 +5,9 @@ const max_bytes = 64
 // One that was all digits would be taken for a batch's number.
 pub type Name = Text where 1 <= it.size <= max_bytes and is_well_spelled(it)
 
+// How a user says which batch is meant.
+pub type NumberOrName = number(Int) | name(Name)
+
 fn is_well_spelled(text: [u8]) -> Bool {
   text.first() is some(first)
     and is_letter_or_digit(first)

@@ -4,26 +4,42 @@ import codec
 import ./checksummed
 import ./history { BatchId }
 import ./keys { Key, Prefix, Serial, serial_of }
+import ./withdrawals { Withdrawal }
 
 pub data Cursor {
   store_id: u64,
   first: Key,
   last: Key,
-  horizon: Serial,              // observations from this serial number on came after the scan began
+  horizon: Serial,  // observations from this serial number on came after the scan began
   last_batch: BatchId? = none,  // the one that ended at the horizon, unless it had no id
+  last_withdrawal: Withdrawal? = none,  // any after this one came after the scan began
 }
 
 Cursor is Bytes { is_saved = true }
 
 // Begins a scan of a store that holds this many observations.
-pub fn begin(store_id: u64, prefix: Prefix, observations: Serial, last_batch: BatchId?) -> Cursor {
+pub fn begin(
+  store_id: u64,
+  prefix: Prefix,
+  observations: Serial,
+  last_batch: BatchId?,
+  last_withdrawal: Withdrawal?,
+) -> Cursor {
   claim every key: Key {
     result.wants(key) == (prefix.covers(key) and serial_of(key) < observations)
   }
 
-  Cursor { store_id, first: prefix.first, last: prefix.last(), horizon: observations, last_batch }
+  Cursor {
+    store_id,
+    first: prefix.first,
+    last: prefix.last(),
+    horizon: observations,
+    last_batch,
+    last_withdrawal,
+  }
 }
 
+// Says whether the key is left to the scan, which passes it on unless it had been withdrawn.
 pub fn Cursor.wants(self, key: Key) -> Bool { @first <= key <= @last and serial_of(key) < @horizon }
 
 // Returns what's left once every key below `next` has been passed on.
@@ -66,7 +82,8 @@ pub fn from_token(token: [u8]) -> Cursor? {
 pub proof fn a_token_reads_back(cursor: Cursor) { claim from_token(cursor.token()) == cursor }
 
 test "a token with a wrong digit, or that's cut short, is refused" {
-  token = begin(7, Prefix.new(keys.key_of(0xaabb_cc00_0000, 0), 24), 1000, 9).token()
+  last = Withdrawal { order: 2, batch: 5 }
+  token = begin(7, Prefix.new(keys.key_of(0xaabb_cc00_0000, 0), 24), 1000, 9, last).token()
   at = each(0..token.size)
   var mistyped = copy token.bytes
   mistyped[at] = if mistyped[at] == '0' { '1' } else { '0' }

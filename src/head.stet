@@ -1,4 +1,5 @@
-// The small file that says what's committed. Replacing it is the one step that commits a batch.
+// The small file that says what's committed. Replacing it is the one step that commits a batch
+// or a withdrawal.
 import bytes { Bytes }
 import ./catalog { Catalog }
 import ./checksummed
@@ -8,6 +9,7 @@ import ./keys { Serial }
 import ./page { Link, PageSize }
 import ./space { PageCount }
 import ./tree
+import ./withdrawals { Withdrawals }
 
 // The number is the version of the pages' layout.
 const magic = "apradix 1\n"
@@ -21,6 +23,7 @@ pub data Head {
   observations: Serial = 0,  // this is also the next serial number
   history: History = History {},
   catalog: Catalog = Catalog {},
+  withdrawals: Withdrawals = Withdrawals {},
 }
 
 Head is Bytes { is_saved = true }
@@ -32,6 +35,7 @@ pub spec fn Head.is_new(self) -> Bool {
     and @observations == 0
     and @history == History {}
     and @catalog == Catalog {}
+    and @withdrawals == Withdrawals {}
 }
 
 // Says whether any of the committed trees uses this page.
@@ -40,11 +44,13 @@ pub spec fn Head.uses(self, image: Image, number: u32) -> Bool {
     or image.tree_uses(@history.older, number)
     or image.tree_uses(@catalog.batches, number)
     or image.tree_uses(@catalog.names, number)
+    or image.tree_uses(@withdrawals.by_batch, number)
+    or image.tree_uses(@withdrawals.by_serial, number)
 }
 
 // Returns the links that lead to every page in use.
 pub fn Head.roots(self) -> List<Link> {
-  tree.as_list(@root) + tree.as_list(@history.older) + @catalog.roots()
+  tree.as_list(@root) + tree.as_list(@history.older) + @catalog.roots() + @withdrawals.roots()
 }
 
 pub fn Head.committed_bytes(self) -> Int { @page_count * @page_size }

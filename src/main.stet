@@ -3,7 +3,7 @@ import cli
 import io
 import streams
 import system
-import ./batch_name { Name }
+import ./batch_name { Name, NumberOrName }
 import ./cursor { Cursor }
 import ./keys { Prefix }
 import ./notation
@@ -16,6 +16,7 @@ const byte_order_mark = "\u{feff}"
 // Indexes wireless signal observations by hardware address.
 type Command =
   | add(store: cli.File, file: cli.File?, Naming)   // commit a batch of ADDRESS TIME SIGNAL lines
+  | withdraw(store: cli.File, batch: Text)          // leave a batch out of later scans, for good
   | lookup(store: cli.File, address: Text, Paging)  // print one address's observations
   | scan(store: cli.File, prefix: Text?, Paging)    // print those under aa:bb, aa:c0/10 or bits:101
   | resume(store: cli.File, cursor: Text, Paging)   // go on from where a --limit stopped
@@ -56,6 +57,9 @@ fn main() -> u8 {
       BadInput(e) => io.report(2, "apradix: {e.message}")
       store.NameTaken(e) =>
         io.report(2, "apradix: batch {e.batch} has that name, and different observations")
+      store.NameWithdrawn(e) =>
+        io.report(2, "apradix: batch {e.batch} has that name, and was withdrawn")
+      store.WrongBatch(e) => io.report(2, "apradix: {e.message}")
       store.WrongCursor(e) => io.report(2, "apradix: {e.message}")
       Damaged(e) => io.report(3, "apradix: the store is damaged: {e.problem}")
     }
@@ -68,6 +72,7 @@ fn run(command: Command) {
   match command {
     :add(folder, file, naming) =>
       add(folder.path(), file?.path(), naming.name.map(name => read_name(name)))
+    :withdraw(folder, batch) => withdraw(folder.path(), read_number_or_name(batch))
     :lookup(folder, address, paging) => scan(folder.path(), read_address(address), paging)
     :scan(folder, prefix, paging) => scan(folder.path(), read_prefix(prefix else "bits:"), paging)
     :resume(folder, token, paging) => resume(folder.path(), read_cursor(token), paging)
@@ -82,6 +87,12 @@ fn add(folder: Path, file: Path?, name: Name?) {
   claim before io.write_stdout(_) { store.add returned _ }
 
   print_receipt(store.add(folder, read_batch(file), name: name), "committed", "added")
+}
+
+fn withdraw(folder: Path, which: NumberOrName) {
+  claim before io.write_stdout(_) { store.withdraw returned _ }
+
+  print_receipt(store.withdraw(folder, which), "withdrew", "removed")
 }
 
 fn print_receipt(receipt: store.Receipt, verb: LogLine, effect: Str) {
@@ -130,6 +141,11 @@ fn read_name(text: Str) -> Name {
   }
 }
 
+fn read_number_or_name(text: Str) -> NumberOrName {
+  if text.parse_digits(10) is some(number) { return :number(number) }
+  :name(Name.of(text) else fail BadInput { message: "no batch can have that number or name" })
+}
+
 fn read_address(text: Str) -> Prefix {
   address = notation.parse_address(text)
     else fail BadInput { message: notation.LineProblem.bad_address.message }
@@ -163,9 +179,12 @@ fn print_scan(snapshot: store.Snapshot, from: Cursor, paging: Paging) {
 }
 
 fn list_batches(folder: Path) {
-  batches = store.open(folder).batches()
+  snapshot = store.open(folder)
+  (batches, withdrawn) = (snapshot.batches(), snapshot.withdrawn_batches())
   io.with_stdout(print => {
-    for batch in batches { print(notation.format_batch(batch)) }
+    for batch in batches {
+      print(notation.format_batch(batch, withdrawn.has(batch.number)))
+    }
   })
 }
 

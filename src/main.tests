@@ -308,6 +308,84 @@ test "a cursor that's damaged or from elsewhere is refused" with scenarios {
   })
 }
 
+test "a named batch is retried, withdrawn and listed" with scenarios {
+  (one, two) = ("00:00:00:00:00:0b 30 -61\n", "00:00:00:00:00:01 10 -70\n")
+  scenarios.run(main, autostart: false, files: [("north.txt", one + two)], () => {
+    again = "add s --name 2027-01-06.north"
+    expect run_command("add s north.txt --name 2027-01-06.north")
+      == printed("committed batch 1: 2 added\n")
+    expect run_command(again, input: "00000000000B 30 -61\n\n00-00-00-00-00-01  10 -70\n")
+      == printed("already committed batch 1: 2 added\n")
+    expect run_command(again, input: two + one) == different(1)
+    expect run_command("add s", input: two + "00:00:00:00:00:00 -5 -80\n")
+      == printed("committed batch 2: 2 added\n")
+    expect run_command("withdraw s 2027-01-06.north") == printed("withdrew batch 1: 2 removed\n")
+    for input in [one + two, one] {
+      expect run_command(again, input) == refused(2, "batch 1 has that name, and was withdrawn")
+    }
+
+    expect run_command("scan s --limit 2") == printed("00:00:00:00:00:00 -5 -80\n" + two)
+    expect run_command("lookup s 00000000000b -n 0") == printed("")
+    expect run_command("batches s")
+      == printed("1 2027-01-06.north 2 10 30 withdrawn\n2 - 2 -5 10 kept\n")
+    expect run_command("check s").stdout.starts_with("batches 2\nobservations 2\n")
+    expect run_command("add s") == printed("committed batch 3: 0 added\n")
+  })
+}
+
+test "a withdrawal that's repeated or refused changes nothing" with scenarios {
+  with_survey(() => {
+    expect run_command("add s --name none").exit_code == 0
+    expect run_command("withdraw s 1") == printed("withdrew batch 1: 4 removed\n")
+    expect run_command("withdraw s 2") == printed("withdrew batch 2: 0 removed\n")
+
+    io.open_to_write("s/pages").add("an unfinished batch")
+    files = files_of("s")
+    expect run_command("withdraw s 001") == printed("already withdrew batch 1: 4 removed\n")
+    expect run_command("withdraw s none") == printed("already withdrew batch 2: 0 removed\n")
+    for batch in ["0", "3", "{1 << 48}", "{Int.max_value()}", "None", "0x1"] {
+      expect run_command("withdraw s {batch}") == refused(2, "there's no such batch in this store")
+    }
+
+    for batch in ["-1", "+1", "a/b", "9".repeat(20)] {
+      expect run_command("withdraw s {batch}")
+        == refused(2, "no batch can have that number or name")
+    }
+
+    expect files_of("s") == files
+  })
+}
+
+test "a withdrawal with no store creates nothing" with scenarios {
+  scenarios.run(main, autostart: false, () => {
+    io.make_folders("empty")
+    write_file("begun/head", Head { store_id: 1, page_size: 68 }.encode())
+    for store in ["missing", "missing/below", "empty", "begun"] {
+      expect run_command("withdraw {store} {each("1", "a")}")
+        == refused(1, "there's no store in that folder")
+    }
+
+    expect not io.exists("missing") and io.list_names("empty").is_empty()
+    expect io.list_names("begun") == ["head"]
+  })
+}
+
+test "a scan keeps the withdrawals that it began with, however often it's resumed" with scenarios {
+  with_survey(() => {
+    expect run_command("add s survey").exit_code == 0
+    before = stop_early("scan s f0 -n 1", rows(2, 3))
+    expect run_command("withdraw s 2").exit_code == 0
+    between = stop_early("scan s -n 1", rows(0, 1))
+    expect run_command("withdraw s 1").exit_code == 0
+
+    expect run_command("scan s -n 0") == printed("")
+    rest = stop_early("resume s {before} -n 2", rows(2, 4))
+    expect run_command("resume s {rest}") == printed(rows(3, 4))
+    last = stop_early("resume s {between} -n 2", rows(1, 3))
+    expect run_command("resume s {last} -n 1") == printed(rows(3, 4))
+  })
+}
+
 const lost_batches = refused(2, "the cursor's scan began with observations that this store lacks")
 
 // Does what `cp -r from to` does.
@@ -719,5 +797,24 @@ test "batches that earlier versions added aren't listed, and later ones are" wit
     expect run_command("batches s") == printed("")
     expect run_command("add s", input: numbered(4, 7)).exit_code == 0
     expect run_command("batches s") == printed("3 - 3 4 6 kept\n")
+  })
+}
+
+test "they can't be withdrawn, and their cursors outlast the withdrawal of later ones"
+    with scenarios {
+  with_store_with_ids(() => {
+    unlisted = refused(
+      2,
+      "an earlier version added that batch, and didn't record which observations are in it",
+    )
+    files = files_of("s")
+    expect run_command("withdraw s 2") == unlisted and files_of("s") == files
+
+    expect run_command("add s", input: saved_line(0)).exit_code == 0
+    expect run_command("withdraw s 1") == unlisted
+    expect run_command("withdraw s 3") == printed("withdrew batch 3: 1 removed\n")
+    expect run_command("scan s") == printed(saved_rows(15).join(""))
+    expect run_command("resume s {cursor_with_id}") == printed(saved_rows(10)[3..].join(""))
+    expect run_command("check s").stdout.starts_with("batches 3\nobservations 15\n")
   })
 }

@@ -28,9 +28,10 @@ pub fn format_observation(seen: Observation) -> Text {
   "{format_address(seen.address)} {seen.time} {seen.signal}\n"
 }
 
-pub fn format_batch(batch: Batch) -> Text {
+pub fn format_batch(batch: Batch, is_withdrawn: Bool) -> Text {
   times = if batch.count() == 0 { "- -" } else { "{batch.earliest} {batch.latest}" }
-  "{batch.number} {batch.name else "-"} {batch.count()} {times} kept\n"
+  state = if is_withdrawn { "withdrawn" } else { "kept" }
+  "{batch.number} {batch.name else "-"} {batch.count()} {times} {state}\n"
 }
 
 pub fn parse_address(text: [u8]) -> Address? {

@@ -1,9 +1,10 @@
 // A store is a folder with two files: `pages`, which holds the tree, and `head`, which names its
-// root. They also hold the history of its batches (see history.stet), and a catalog of them (see
-// catalog.stet).
+// root. They also hold the history of its batches, a catalog of them and their withdrawals, each of
+// which has a module of its own.
 //
 // A batch writes only to pages that the head doesn't lead to, syncs them, and then replaces the
 // head in one atomic step. So a crash leaves the old tree or the new one, with nothing to replay.
+// A withdrawal is committed in the same way.
 //
 // Writers take turns by locking the folder. Readers share a lock on `pages`, which a writer only
 // tests, so neither waits for the other to finish.
@@ -11,7 +12,7 @@
 // A run reaches both files through one open folder, since a path may lead to another store later.
 import file_details
 import io
-import ./batch_name { Name }
+import ./batch_name { Name, NumberOrName }
 import ./catalog { Batch, BatchNumber }
 import ./cursor { Cursor }
 import ./head { Head }
@@ -35,6 +36,14 @@ pub table WrongCursor | message: LogLine {
 
 // The batch that has this name already has other observations.
 pub data NameTaken { batch: BatchNumber }
+
+// The batch that has this name was withdrawn.
+pub data NameWithdrawn { batch: BatchNumber }
+
+pub table WrongBatch | message: LogLine {
+  unknown            | "there's no such batch in this store"
+  unlisted           | "an earlier version added that batch, and didn't record which observations are in it"
+}
 
 // The batch that a writer was asked about, and whether an earlier run had already done the work.
 pub data Receipt { batch: BatchNumber, count: Int, is_repeat: Bool }
@@ -104,10 +113,14 @@ pub fn add(
     }
   }
 
-  (folder, _writer_lock) = lock_folder(path)
+  (folder, _writer_lock) = lock_folder(path, may_create: true)
   check_unshared(folder)
   (base, pages) = open_to_add(folder, new_page_size)
   if name is some(wanted) and base.catalog.named(pages, wanted) is some(earlier) {
+    if base.withdrawals.has_batch(pages, earlier.number) {
+      fail NameWithdrawn { batch: earlier.number }
+    }
+
     if not is_same_batch(base, pages, earlier, batch) { fail NameTaken { batch: earlier.number } }
 
     return confirm(folder, pages, earlier)
@@ -124,8 +137,7 @@ pub fn add(
 
   recover(folder, base, pages)
   _ = commit(folder, base, take pages, records, entry) catch Damaged(_) {
-    // That page was intact a moment ago, so the disk is failing or another program is writing.
-    fail folder.error("pages", :changed)
+    fail changed_pages(folder)
   }
 
   Receipt { batch: entry.number, count: entry.count(), is_repeat: false }
@@ -134,6 +146,42 @@ pub fn add(
 // Serial numbers give the order, so it's compared with the observations themselves, and not a hash.
 fn is_same_batch(base: Head, pages: PageFile, earlier: Batch, batch: [Observation]) -> Bool {
   earlier.count() == batch.size and tree.has_all(pages, base.root, records_of(batch, earlier.first))
+}
+
+// Takes a batch out of every scan that begins later, unless that's been done. When it returns, the
+// withdrawal will survive a kill or a power loss.
+pub fn withdraw(path: Path, which: NumberOrName) -> Receipt {
+  (folder, _writer_lock) = lock_folder(path, may_create: false)
+  check_unshared(folder)
+  base = read_head(folder) else fail NoStore {}
+  if base.batches == 0 { fail NoStore {} }  // Its first batch didn't commit.
+  if not folder.exists("pages") { fail missing_pages() }
+
+  pages = open_pages(folder, base)
+  batch = find_batch(base, pages, which)
+  if base.withdrawals.has_batch(pages, batch.number) { return confirm(folder, pages, batch) }
+
+  // As in `add`, all that it needs is read before anything is changed.
+  base.withdrawals.check_next(pages, batch)
+
+  recover(folder, base, pages)
+  _ = commit_withdrawal(folder, base, take pages, batch) catch Damaged(_) {
+    fail changed_pages(folder)
+  }
+
+  Receipt { batch: batch.number, count: batch.count(), is_repeat: false }
+}
+
+fn find_batch(base: Head, pages: PageFile, which: NumberOrName) -> Batch {
+  match which {
+    :name(name) => base.catalog.named(pages, name) else fail WrongBatch.unknown
+    :number(given) => {
+      number = BatchNumber.of(given) else fail WrongBatch.unknown
+      if number > base.batches { fail WrongBatch.unknown }
+
+      base.catalog.numbered(pages, number) else fail WrongBatch.unlisted
+    }
+  }
 }
 
 // Vouches for an earlier run's work, which may not be durable yet if that run died or its sync
@@ -150,7 +198,7 @@ spec fn found_pages_unshared() -> Bool {
     and if found is some(pages) and pages.kind is :file { pages.links <= 1 }
 }
 
-// The store as of one commit. Batches that are added later don't change it.
+// The store as of one commit. Batches that are added or withdrawn later don't change it.
 pub type Snapshot { folder: io.Folder, head: Head, pages: PageFile }
 
 pub fn open(path: Path) -> Snapshot {
@@ -192,7 +240,9 @@ pub fn Snapshot.begin(self, prefix: Prefix) -> Cursor {
     @is_source_of(result) and has_batches_of(@head, image, result)
   }
 
-  cursor.begin(@head.store_id, prefix, @head.observations, @head.history.last)
+  cursor.begin(
+    @head.store_id, prefix, @head.observations, @head.history.last, @head.withdrawals.last,
+  )
 }
 
 spec fn Snapshot.is_source_of(self, begun: Cursor) -> Bool {
@@ -280,6 +330,7 @@ pub fn Snapshot.scan<E>(
     fail WrongCursor.lost_batches
   }
 
+  hidden = @head.withdrawals.hidden(@pages, from.last_withdrawal)
   var walk = tree.Walk.new(@head.root, from.first, from.last), emitted = 0
   while walk.next(@pages) is some(record) {
     invariant every emit_record(earlier, _) returned _ { walk.is_past(earlier.key) }
@@ -302,7 +353,7 @@ pub fn Snapshot.scan<E>(
       }
     }
 
-    if not from.wants(record.key) { continue }
+    if not from.wants(record.key) or hidden.has(keys.serial_of(record.key)) { continue }
     if emitted == limit {
       // The cursor counts on this head, whose writer may have died before it was durable.
       @folder.sync()
@@ -318,6 +369,8 @@ pub fn Snapshot.scan<E>(
 
 // Returns the batches by number, apart from any that earlier versions added.
 pub fn Snapshot.batches(self) -> List<Batch> { @head.catalog.list(@pages) }
+
+pub fn Snapshot.withdrawn_batches(self) -> Set<Int> { @head.withdrawals.batch_numbers(@pages) }
 
 pub data Summary { batches: Int, observations: Int, levels: Int, used_pages: Int, free_pages: Int }
 
@@ -347,10 +400,12 @@ pub fn Snapshot.verify(self) -> Summary {
   var marks = tree.Walk.new(@head.history.older, everything.first, everything.last())
   while marks.next(@pages) is not none {}
   _ = @head.catalog.verify(@pages)
+  _ = @withdrawn_batches()
+  withdrawn = @head.withdrawals.hidden(@pages, @head.withdrawals.last).count()
 
   Summary {
     batches: @head.batches,
-    observations: @head.observations,
+    observations: @head.observations - withdrawn,
     levels: if @head.root is some(root) { Int(root.height) + 1 } else { 0 },
     used_pages,
     free_pages: @head.page_count - used_pages,
@@ -358,9 +413,14 @@ pub fn Snapshot.verify(self) -> Summary {
 }
 
 // Waits for the writers' lock, and returns the folder that the path leads to once it's held.
-fn lock_folder(path: Path) -> (io.Folder, io.Lock) {
+fn lock_folder(path: Path, may_create: Bool) -> (io.Folder, io.Lock) {
   loop {
-    folder = io.Folder.open_or_create(path)
+    folder = if may_create {
+      io.Folder.open_or_create(path)
+    } else {
+      io.Folder.open_to_edit(path) catch io.Error { reason: :missing, .. } { fail NoStore {} }
+    }
+
     lock = folder.lock()
 
     // Whoever had the lock may have moved the store away, and counts on its being left alone.
@@ -379,8 +439,6 @@ fn check_unshared(folder: io.Folder) {
 
 // Returns the committed state, and its pages with the free ones marked. It changes neither file.
 fn open_to_add(folder: io.Folder, new_page_size: PageSize) -> (Head, PageFile) {
-  // No page is freed unless, since the head was read, there has been a moment with no reader.
-  claim before PageFile.reuse_all_but(_, _) { io.File.lock(shared: false) returned _ }
   claim before io.File.lock(_, _, _) { read_head returned _ }
 
   saved = read_head(folder)
@@ -388,6 +446,14 @@ fn open_to_add(folder: io.Folder, new_page_size: PageSize) -> (Head, PageFile) {
 
   // Opening it would create it.
   if base.page_count > 0 and not folder.exists("pages") { fail missing_pages() }
+  pages = open_pages(folder, base)
+  (base, pages)
+}
+
+fn open_pages(folder: io.Folder, base: Head) -> PageFile {
+  // No page is freed unless, since the head was read, there has been a moment with no reader.
+  claim before PageFile.reuse_all_but(_, _) { io.File.lock(shared: false) returned _ }
+
   file = folder.open_to_write("pages")
   check_size(file, base)
 
@@ -397,7 +463,7 @@ fn open_to_add(folder: io.Folder, new_page_size: PageSize) -> (Head, PageFile) {
   var pages = PageFile.new(take file, base.page_size, base.page_count)
   if may_reuse { pages.reuse_all_but(tree.live_pages(pages, base.roots())) }
 
-  (base, pages)
+  pages
 }
 
 // Makes the committed state safe to build on, however the last writer ended.
@@ -412,6 +478,10 @@ fn recover(folder: io.Folder, base: Head, pages: PageFile) {
   // is, a power loss could bring back the one before, whose pages are about to be reused.
   save_head(folder, base)
 }
+
+// A page that was intact a moment ago isn't now, so the disk is failing or another program is
+// writing.
+fn changed_pages(folder: io.Folder) -> io.Error { folder.error("pages", :changed) }
 
 fn missing_pages() -> Damaged { Damaged { problem: "the file of pages is missing" } }
 
@@ -516,6 +586,14 @@ fn commit(
     catalog: next_catalog,
   }
 
+  save_head(folder, next)
+  next
+}
+
+fn commit_withdrawal(folder: io.Folder, base: Head, take pages: PageFile, batch: Batch) -> Head {
+  next_withdrawals = base.withdrawals.followed_by(edit pages, batch)
+  pages.sync()
+  next = Head { ..base, page_count: pages.page_count(), withdrawals: next_withdrawals }
   save_head(folder, next)
   next
 }

@@ -251,7 +251,7 @@ test "a cursor outlasts any number of batches, and the head stays small" {
     family.apply(:add(0, 1))
     if batches % 7 == 0 { family.apply(:begin(0, 0)) }
     if batches == 25 { family.apply(:restore(0, 1)) }
-    expect io.read("copy0/head").size < 200
+    expect io.read("copy0/head").size < 250
   }
 
   for _ in 0..40 { family.apply(:add(1, 1)) }
