@@ -82,7 +82,7 @@ pub fn from_token(token: [u8]) -> Cursor? {
 pub proof fn a_token_reads_back(cursor: Cursor) { claim from_token(cursor.token()) == cursor }
 
 test "a token with a wrong digit, or that's cut short, is refused" {
-  last = Withdrawal { order: 2, batch: 5 }
+  last = Withdrawal { order: 2, batch: 5, id: -3 }
   token = begin(7, Prefix.new(keys.key_of(0xaabb_cc00_0000, 0), 24), 1000, 9, last).token()
   at = each(0..token.size)
   var mistyped = copy token.bytes

@@ -410,6 +410,25 @@ test "a cursor is refused by a backup that lacks a batch, though it's been added
   })
 }
 
+test "so is one whose scan began after a withdrawal that the backup lacks" with scenarios {
+  with_survey(() => {
+    expect run_command("add s", input: each("", numbered(0, 1))).exit_code == 0
+    copy_store("s", "backup")
+    expect run_command("withdraw s 2").exit_code == 0
+    first = stop_early("scan s -n 1", rows(0, 1))
+    second = stop_early("resume s {first} -n 1", rows(1, 2))
+
+    // Making the same withdrawal again doesn't help, just as adding the same lines doesn't.
+    for command in ["check backup", "withdraw backup 2", "withdraw backup 1"] {
+      expect run_command(command).exit_code == 0
+      for token in [first, second] {
+        expect run_command("resume backup {token}")
+          == refused(2, "the cursor's scan began after a withdrawal that this store lacks")
+      }
+    }
+  })
+}
+
 // Returns observations of five addresses, which the time tells apart.
 fn numbered(from: Int, to: Int) -> Text {
   List.filled_by(to - from, i => "00:00:00:00:00:0{(from + i) % 5} {from + i} -50\n").join("")

@@ -32,6 +32,7 @@ pub table WrongCursor | message: LogLine {
   other_store         | "the cursor is from another store"
   later_state         | "the cursor is from a later state of this store"
   lost_batches        | "the cursor's scan began with observations that this store lacks"
+  lost_withdrawal     | "the cursor's scan began after a withdrawal that this store lacks"
 }
 
 // The batch that has this name already has other observations.
@@ -330,6 +331,10 @@ pub fn Snapshot.scan<E>(
     fail WrongCursor.lost_batches
   }
 
+  if not @head.withdrawals.includes(@pages, from.last_withdrawal) {
+    fail WrongCursor.lost_withdrawal
+  }
+
   hidden = @head.withdrawals.hidden(@pages, from.last_withdrawal)
   var walk = tree.Walk.new(@head.root, from.first, from.last), emitted = 0
   while walk.next(@pages) is some(record) {
@@ -571,7 +576,7 @@ fn commit(
   next_history = if records.is_empty() {
     base.history
   } else {
-    base.history.followed_by(edit pages, Int.wrap(Random.bytes(8).load_le64(0)), base.observations)
+    base.history.followed_by(edit pages, random_id(), base.observations)
   }
 
   next_catalog = base.catalog.followed_by(edit pages, entry)
@@ -591,12 +596,14 @@ fn commit(
 }
 
 fn commit_withdrawal(folder: io.Folder, base: Head, take pages: PageFile, batch: Batch) -> Head {
-  next_withdrawals = base.withdrawals.followed_by(edit pages, batch)
+  next_withdrawals = base.withdrawals.followed_by(edit pages, batch, random_id())
   pages.sync()
   next = Head { ..base, page_count: pages.page_count(), withdrawals: next_withdrawals }
   save_head(folder, next)
   next
 }
+
+fn random_id() -> Int { Int.wrap(Random.bytes(8).load_le64(0)) }
 
 // Returns none if no store has been created in the folder.
 fn read_head(folder: io.Folder) -> Head? {

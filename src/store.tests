@@ -160,13 +160,33 @@ test "a cursor is refused by another store, and by an older copy of its own" {
 type Copy = Int where 0 <= it < 3
 type Few = Int where 0 <= it <= 2
 
-type Event = add(to: Copy, count: Few) | restore(from: Copy, to: Copy) | begin(on: Copy, limit: Few)
+type Event =
+  | add(to: Copy, count: Few)
+  | withdraw(from: Copy, pick: Few)
+  | restore(from: Copy, to: Copy)
+  | begin(on: Copy, limit: Few)
+
+// What one copy holds. Each withdrawal is a batch's number, and a time that no other has.
+data Held { batches: List<List<Observation>> = [[]], withdrawals: List<(Int, Int)> = [] }
+
+fn Held.added(self) -> List<Observation> { @batches.flat_map(batch => copy batch) }
+
+fn Held.is_withdrawn(self, number: Int) -> Bool { @withdrawals.any(one => one.0 == number) }
+
+fn Held.kept(self) -> List<Observation> {
+  var kept = List<Observation>()
+  for index, batch in @batches {
+    if not @is_withdrawn(index + 1) { kept.extend(batch) }
+  }
+
+  kept
+}
 
 // A cursor, with all that its store held when the scan began and how many it has passed on.
-data Begun { token: Text, held: List<Observation>, taken: Int }
+data Begun { token: Text, held: Held, taken: Int }
 
-// Copies of one store, with a plain list for each. No two observations are alike.
-data Family { held: List<List<Observation>>, scans: List<Begun> = [], next_time: Int = 0 }
+// Copies of one store, with plain lists for each. No two observations are alike.
+data Family { held: List<Held>, scans: List<Begun> = [], next_time: Int = 0 }
 
 fn path_of(copy_number: Int) -> Path { "./copy{copy_number}" }
 
@@ -180,7 +200,7 @@ fn restore(from: Int, to: Int) {
 fn Family.new(page_size: PageSize) -> Family {
   _ = add(path_of(0), [], page_size)
   for to in 1..3 { restore(0, to) }
-  Family { held: [[], [], []] }
+  Family { held: [Held {}, Held {}, Held {}] }
 }
 
 fn Family.apply(edit self, event: Event) {
@@ -188,8 +208,14 @@ fn Family.apply(edit self, event: Event) {
     :add(to, count) => {
       batch = numbered(@next_time, @next_time + count)
       _ = add(path_of(to), batch)
-      @held[to].extend(batch)
+      @held[to].batches.push(batch)
       @next_time += count
+    }
+    :withdraw(from, pick) => {
+      number = max(@held[from].batches.size - pick, 1)
+      _ = withdraw(path_of(from), :number(number))
+      if not @held[from].is_withdrawn(number) { @held[from].withdrawals.push((number, @next_time)) }
+      @next_time += 1
     }
     :restore(from, to) => {
       restore(from, to)
@@ -209,7 +235,8 @@ fn Family.expect_right_answers(self) {
   for begun in @scans {
     for on, held in @held {
       from = cursor.from_token(begun.token) else panic("the token doesn't read back")
-      has_all = begun.held.all(one => held.has(one))
+      has_all = begun.held.added().all(one => held.added().has(one))
+        and begun.held.withdrawals.all(one => held.withdrawals.has(one))
       snapshot = open(path_of(on))
       var found = List<Observation>()
       rest = snapshot.scan(from, 1, one => found.push(one)) catch WrongCursor(_) {
@@ -221,7 +248,7 @@ fn Family.expect_right_answers(self) {
         expect snapshot.scan(next, none, one => found.push(one)) is none
       }
 
-      expect has_all and found == matching(begun.held, 0, 0)[begun.taken..]
+      expect has_all and found == matching(begun.held.kept(), 0, 0)[begun.taken..]
     }
   }
 }
@@ -237,9 +264,20 @@ test "a copy goes on with a cursor if it has all that the scan began with, and o
 
   // Each copy then grows past every cursor, so that no count tells them apart.
   for on in 0..3 { family.apply(:begin(on, 0)) }
-  longest = family.held.map(held => held.size).max() else 0
+  longest = family.held.map(held => held.added().size).max() else 0
   for to in 0..3 {
-    while family.held[to].size <= longest { family.apply(:add(to, 1)) }
+    while family.held[to].added().size <= longest { family.apply(:add(to, 1)) }
+  }
+
+  family.expect_right_answers()
+
+  // And so that no count of withdrawals does.
+  most = family.held.map(held => held.withdrawals.size).max() else 0
+  for on in 0..3 {
+    while family.held[on].withdrawals.size <= most {
+      family.apply(:add(on, 1))
+      family.apply(:withdraw(on, 0))
+    }
   }
 
   family.expect_right_answers()
@@ -258,7 +296,7 @@ test "a cursor outlasts any number of batches, and the head stays small" {
   expect open("copy1").head.history.older is some(root) and root.height >= 2
   family.expect_right_answers()
   for on in 0..2 {
-    expect open(path_of(on)).verify().observations == family.held[on].size
+    expect open(path_of(on)).verify().observations == family.held[on].added().size
   }
 }
 
@@ -305,6 +343,19 @@ test "so are those of a batch's id" {
   for time in 0..40 {
     _ = add("s", numbered(time, time + 1))
     id = open("s").head.history.last else panic("the batch has no id")
+    ones |= id
+    zeros |= ~id
+  }
+
+  expect ones == -1 and zeros == -1
+}
+
+test "and those of a withdrawal's" {
+  var ones = 0, zeros = 0
+  for number in 1..=40 {
+    _ = add("s", [])
+    _ = withdraw("s", :number(number))
+    id = open("s").head.withdrawals.last?.id else panic("there's no withdrawal")
     ones |= id
     zeros |= ~id
   }

@@ -4,6 +4,9 @@
 // serial numbers are one run, so a withdrawal saves just that run. A scan leaves out the runs of
 // the withdrawals that it began with.
 //
+// Like a batch, each withdrawal gets a random id, so that a restored copy can tell whether it has
+// those that a scan began with (see history.stet).
+//
 // These are two trees in the same file as the observations, with a record in each for a withdrawal.
 import ./catalog { Batch, BatchNumber }
 import ./keys { Serial, address_of, key_of, serial_of }
@@ -14,6 +17,7 @@ import ./tree
 pub data Withdrawal {
   order: Serial,  // counts from 1
   batch: BatchNumber,
+  id: Int,
 }
 
 pub data Withdrawals { last: Withdrawal? = none, by_batch: Link? = none, by_serial: Link? = none }
@@ -23,9 +27,16 @@ pub fn Withdrawals.roots(self) -> List<Link> { tree.as_list(@by_batch) + tree.as
 // Returns how many withdrawals there were when this was the last.
 fn count_up_to(last: Withdrawal?) -> Serial { last?.order else 0 }
 
-// Returns what withdrawing this batch next would be.
-fn Withdrawals.next(self, batch: Batch) -> Withdrawal {
-  Withdrawal { order: count_up_to(@last) + 1, batch: batch.number }
+fn Withdrawals.next(self, batch: Batch, id: Int) -> Withdrawal {
+  Withdrawal { order: count_up_to(@last) + 1, batch: batch.number, id }
+}
+
+// Says whether this was the last withdrawal at some time, so that the store has all before it too.
+pub fn Withdrawals.includes(self, pages: PageFile, last: Withdrawal?) -> Bool {
+  withdrawal = last else return true
+  last == @last
+    or (withdrawal.order < count_up_to(@last)
+      and tree.has_all(pages, @by_batch, [withdrawal.record()]))
 }
 
 pub fn Withdrawals.has_batch(self, pages: PageFile, number: BatchNumber) -> Bool {
@@ -55,8 +66,8 @@ pub fn Withdrawals.hidden(self, pages: PageFile, last: Withdrawal?) -> Hidden {
 }
 
 // Returns the withdrawals after one more, of a batch that's still kept.
-pub fn Withdrawals.followed_by(self, edit pages: PageFile, batch: Batch) -> Withdrawals {
-  next = @next(batch)
+pub fn Withdrawals.followed_by(self, edit pages: PageFile, batch: Batch, id: Int) -> Withdrawals {
+  next = @next(batch, id)
   Withdrawals {
     last: next,
     by_batch: tree.insert(edit pages, @by_batch, [next.record()]),
@@ -66,14 +77,16 @@ pub fn Withdrawals.followed_by(self, edit pages: PageFile, batch: Batch) -> With
 
 // Reads each page that `followed_by` would read, to find any damage without writing.
 pub fn Withdrawals.check_next(self, pages: PageFile, batch: Batch) {
-  next = @next(batch)
+  next = @next(batch, 0)  // The id is in no key, so any will do.
   tree.check_insert(pages, @by_batch, [next.record()])
   tree.check_insert(pages, @by_serial, [run_record(batch, next.order)])
 }
 
 // The trees' pages are laid out for observations. The order keeps each key unique, since an empty
 // batch's run starts where the next one does.
-fn Withdrawal.record(self) -> Record { Record { key: key_of(@batch, @order), time: 0, signal: 0 } }
+fn Withdrawal.record(self) -> Record {
+  Record { key: key_of(@batch, @order), time: @id, signal: 0 }
+}
 
 fn run_record(batch: Batch, order: Serial) -> Record {
   Record { key: key_of(batch.first, order), time: batch.end, signal: 0 }
