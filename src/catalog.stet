@@ -76,9 +76,20 @@ fn stray_name() -> Damaged {
   Damaged { problem: "the index of names doesn't match the batches" }
 }
 
-// Reads every page, and fails unless each name leads to its batch. Returns what `list` does.
-pub fn Catalog.verify(self, pages: PageFile) -> List<Batch> {
+// Reads every page, and fails unless the batches run without a gap up to the store's counts, and
+// each name leads to its batch. Returns what `list` does.
+pub fn Catalog.verify(self, pages: PageFile, batch_count: Int, observations: Int) -> List<Batch> {
   batches = @list(pages)
+  var number = batch_count, end = observations
+  for batch in reverse batches {
+    if batch.number != number or batch.end != end {
+      fail Damaged { problem: "batch {batch.number} is out of place" }
+    }
+
+    number -= 1
+    end = batch.first
+  }
+
   expected = batches.flat_map(batch => batch.index_records()).sorted_by(record => record.key)
   if tree.all(pages, @names) != expected { fail stray_name() }
 

@@ -58,9 +58,21 @@ test "names with the same hash are told apart" {
 test "a check notices a name that's missing from the index, or that has no batch" {
   var pages = PageFile.new(io.open_to_write("pages"), 68, 0)
   first = Catalog {}.followed_by(edit pages, batch_named(1, "a"))
-  both = first.followed_by(edit pages, batch_named(2, "b"))
-  expect both.verify(pages).size == 2
-  expect Catalog { ..both, names: first.names }.verify(pages) fails Damaged { .. }
-  expect Catalog { ..first, names: both.names }.verify(pages) fails Damaged { .. }
+  both = first.followed_by(edit pages, Batch { ..batch_named(2, "b"), first: 5 })
+  expect both.verify(pages, 2, 5).size == 2
+  expect Catalog { ..both, names: first.names }.verify(pages, 2, 5) fails Damaged { .. }
+  expect Catalog { ..first, names: both.names }.verify(pages, 1, 5) fails Damaged { .. }
   expect Catalog { ..first, names: both.names }.named(pages, "b") fails Damaged { .. }
+}
+
+test "a check notices batches that skip or repeat a number or an observation" {
+  var pages = PageFile.new(io.open_to_write("pages"), 68, 0)
+  first = Catalog {}.followed_by(edit pages, batch_named(1, none))
+  expect first.verify(pages, 1, 5).size == 1
+  expect first.verify(pages, 2, 5) fails Damaged { .. }
+  expect first.verify(pages, 1, 6) fails Damaged { .. }
+
+  (number, from) = each((2, 4), (2, 6), (3, 5))
+  both = first.followed_by(edit pages, Batch { ..batch_named(number, none), first: from, end: 9 })
+  expect both.verify(pages, number, 9) fails Damaged { problem: "batch 1 is out of place" }
 }

@@ -404,9 +404,9 @@ pub fn Snapshot.verify(self) -> Summary {
   // Each page of the history is checked as it's read.
   var marks = tree.Walk.new(@head.history.older, everything.first, everything.last())
   while marks.next(@pages) is not none {}
-  _ = @head.catalog.verify(@pages)
-  _ = @withdrawn_batches()
-  withdrawn = @head.withdrawals.hidden(@pages, @head.withdrawals.last).count()
+
+  batches = @head.catalog.verify(@pages, @head.batches, @head.observations)
+  withdrawn = @head.withdrawals.verify(@pages, batches)
 
   Summary {
     batches: @head.batches,

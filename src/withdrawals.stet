@@ -65,6 +65,29 @@ pub fn Withdrawals.hidden(self, pages: PageFile, last: Withdrawal?) -> Hidden {
   Hidden { runs }
 }
 
+// Reads every page, and fails unless each withdrawal is of one whole batch among these. Returns how
+// many observations they withdrew.
+pub fn Withdrawals.verify(self, pages: PageFile, batches: [Batch]) -> Int {
+  by_number = Map.of(batches, batch => (Int(batch.number), batch))
+  marks = tree.all(pages, @by_batch).sorted_by(record => serial_of(record.key))
+  if marks.last() != @last.map(last => last.record()) { fail mismatch() }
+
+  var runs = List<Record>()
+  for index, mark in marks {
+    batch = by_number.get(address_of(mark.key)) else fail mismatch()
+    if serial_of(mark.key) != index + 1 { fail mismatch() }
+    runs.push(run_record(batch, index + 1))
+  }
+
+  if tree.all(pages, @by_serial) != runs.sorted_by(record => record.key) { fail mismatch() }
+
+  @hidden(pages, @last).runs.sum(run => run.end - run.first)
+}
+
+fn mismatch() -> Damaged {
+  Damaged { problem: "the withdrawals don't match the batches" }
+}
+
 // Returns the withdrawals after one more, of a batch that's still kept.
 pub fn Withdrawals.followed_by(self, edit pages: PageFile, batch: Batch, id: Int) -> Withdrawals {
   next = @next(batch, id)
@@ -101,5 +124,3 @@ pub type Hidden { runs: List<Run> }
 pub fn Hidden.has(self, serial: Serial) -> Bool {
   @runs.get(@runs.partition_point(run => run.end <= serial)) is some(run) and run.first <= serial
 }
-
-pub fn Hidden.count(self) -> Int { @runs.sum(run => run.end - run.first) }
