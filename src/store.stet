@@ -358,7 +358,13 @@ pub fn Snapshot.scan<E>(
       }
     }
 
-    if not from.wants(record.key) or hidden.has(keys.serial_of(record.key)) { continue }
+    if not from.wants(record.key) { continue }
+    if hidden.until(keys.serial_of(record.key)) is some(end) {
+      // A faulty radio may have reported this one address millions of times.
+      walk.skip_to(keys.key_of(keys.address_of(record.key), end))
+      continue
+    }
+
     if emitted == limit {
       // The cursor counts on this head, whose writer may have died before it was durable.
       @folder.sync()

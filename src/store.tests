@@ -146,6 +146,19 @@ test "a scan reaches both ends of the address range, under any prefix and from a
   expect found == matching(added, pattern, bits)
 }
 
+test "a lookup doesn't read through an address's withdrawn observations" {
+  (early, late) = (numbered(1, 2), numbered(6, 7))
+  _ = add("s", early, 256)
+  _ = add("s", List.filled(2000, Observation { address: 1, time: 0, signal: -40 }))
+  _ = add("s", late)
+  _ = withdraw("s", :number(2))
+
+  snapshot = open("s")
+  reads_before = Disk.read_at.calls.size
+  expect snapshot.list(1, 48) == early + late
+  expect Disk.read_at.calls.size - reads_before <= 10
+}
+
 test "a cursor is refused by another store, and by an older copy of its own" {
   _ = add("s", numbered(0, 3))
   older = open("s")

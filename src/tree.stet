@@ -120,6 +120,9 @@ pub fn Walk.next(edit self, pages: PageFile) -> Record? {
   }
 }
 
+// Leaves out the records below this key, and doesn't read the pages that hold only those.
+pub fn Walk.skip_to(edit self, key: Key) { @first = max(@first, key) }
+
 // Returns every record, in order.
 pub fn all(pages: PageFile, root: Link?) -> List<Record> { list(pages, root, Prefix.new(0, 0)) }
 
@@ -138,7 +141,7 @@ fn list(pages: PageFile, root: Link?, prefix: Prefix) -> List<Record> {
 pub fn has_all(pages: PageFile, root: Link?, records: [Record]) -> Bool {
   var walk = Walk.new(root, 0, Prefix.new(0, 0).last())
   for record in records {
-    walk.first = record.key
+    walk.skip_to(record.key)
     if walk.next(pages) != record { return false }
   }
 

@@ -53,7 +53,7 @@ pub fn Withdrawals.hidden(self, pages: PageFile, last: Withdrawal?) -> Hidden {
 
   var runs = List<Run>()
   for record in tree.all(pages, @by_serial) {
-    run = Run { first: address_of(record.key), end: record.time }
+    run = Run { first: address_of(record.key), end: Serial.of(record.time) else fail mismatch() }
     if serial_of(record.key) > count_up_to(last) or run.end <= run.first { continue }
     if runs.last() is some(previous) and previous.end > run.first {
       fail Damaged { problem: "observation {run.first} is withdrawn twice" }
@@ -116,11 +116,13 @@ fn run_record(batch: Batch, order: Serial) -> Record {
 }
 
 // The serial numbers from `first` to just before `end`.
-data Run { first: Serial, end: Int }
+data Run { first: Serial, end: Serial }
 
 // The serial numbers that a scan leaves out, as runs that are in order and don't overlap.
 pub type Hidden { runs: List<Run> }
 
-pub fn Hidden.has(self, serial: Serial) -> Bool {
-  @runs.get(@runs.partition_point(run => run.end <= serial)) is some(run) and run.first <= serial
+// Returns the end of the run that has this serial number, or none if it isn't hidden.
+pub fn Hidden.until(self, serial: Serial) -> Serial? {
+  run = try @runs.get(@runs.partition_point(one => one.end <= serial))
+  if run.first <= serial { run.end } else { none }
 }
