@@ -243,9 +243,25 @@ test "a batch that's committed doesn't look failed because its report was lost" 
   })
 }
 
-test "a reader that goes away ends the scan with 141" with scenarios {
+test "nor does a retry or a withdrawal" with scenarios {
   with_survey(() => {
-    process = start_command("scan s")
+    expect run_command("add s survey --name a").exit_code == 0
+    for (command, done) in [
+      ("add s survey --name a", "already committed"),
+      ("withdraw s a", "withdrew"),
+      ("withdraw s a", "already withdrew"),
+    ] {
+      process = start_command(command)
+      process.close_output()
+      expect process.wait_for_exit(1m) == 0
+      expect process.stderr().starts_with("apradix: {done} batch 2, but ")
+    }
+  })
+}
+
+test "a reader that goes away ends the scan or the listing with 141" with scenarios {
+  with_survey(() => {
+    process = start_command(each("scan s", "batches s"))
     process.close_output()
     expect process.wait_for_exit(1m) == 141
   })
@@ -473,6 +489,21 @@ test "so is one that moves ids from the head to their tree" with scenarios {
   })
 }
 
+// Running it again has to leave the same state, wherever the first run stopped.
+test "so is a named batch, which is safe to retry" with scenarios {
+  set_time_limit(120s)
+  with_small_pages(() => check_all_or_nothing("add s b --name b", reads: ["scan s", "batches s"]))
+}
+
+test "so is a withdrawal" with scenarios {
+  set_time_limit(120s)
+  with_small_pages(() => {
+    expect run_command("withdraw s 2").exit_code == 0
+    token = stop_early("lookup s 000000000000 -n 1", numbered(0, 1))
+    check_all_or_nothing("withdraw s 1", reads: ["scan s", "batches s", "resume s {token}"])
+  })
+}
+
 test "so is the batch that creates a store" with scenarios {
   set_time_limit(120s)
   with_survey(() => check_all_or_nothing("add t survey", reads: ["scan t"]))
@@ -532,6 +563,27 @@ test "two commands at once act as if one ran after the other" (
   })
 }
 
+test "so do writers that name or withdraw the same batch, and those who read it" with scenarios {
+  set_time_limit(120s)
+  (first, second) = each(
+    ("add s b --name x", "add s b --name x"),
+    ("add s b --name x", "add s a --name x"),
+    ("add t b --name x", "add t b --name x"),
+    ("add s b --name x", "withdraw s x"),
+    ("add t b", "withdraw t 1"),
+    ("withdraw s 1", "add s b"),
+    ("withdraw s 1", "withdraw s 1"),
+    ("withdraw s 1", "withdraw s 2"),
+    ("withdraw s 1", "scan s"),
+    ("scan s", "withdraw s 1"),
+    ("batches s", "withdraw s 1"),
+  )
+
+  with_small_pages(() => {
+    check_concurrent(first, second, reads: ["scan s", "batches s", "batches t"])
+  })
+}
+
 test "a store that's archived during a batch keeps it, and the new one in its place is unharmed"
     with scenarios {
   with_survey(() => {
@@ -581,6 +633,7 @@ test "neither of two stores that share their pages is added to, until one is gon
     expect run_command("add h", input: numbered(1, 2)) == linked
     expect run_command("add h2", input: numbered(2, 3)) == linked
     expect run_command("add h2") == linked
+    expect run_command("withdraw h 1") == linked
     for store in ["h", "h2"] {
       expect run_command("scan {store}") == printed(numbered(0, 1))
     }
@@ -699,6 +752,21 @@ test "whenever a store is replaced, a batch goes whole to one of the two" with s
       expect added == printed("committed batch 2: 4 added\n")
       expect archive == scanned(numbered(0, 8))
       expect current == scanned(numbered(30, 33) + numbered(18, 22))
+    }
+  })
+}
+
+test "and so does a withdrawal" with scenarios {
+  set_time_limit(120s)
+  with_small_pages(() => {
+    (withdrew, was_first) = run_while_replaced("withdraw s 1")
+    (archive, current) = (run_command("scan archive"), run_command("scan s"))
+    if withdrew == printed("withdrew batch 1: 6 removed\n") {
+      expect was_first
+      expect archive == scanned(numbered(6, 8)) and current == scanned(numbered(30, 33))
+    } else {
+      expect withdrew == printed("withdrew batch 1: 3 removed\n")
+      expect archive == scanned(numbered(0, 8)) and current == printed("")
     }
   })
 }

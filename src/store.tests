@@ -475,6 +475,23 @@ test "a cursor outlasts a power loss, even if the batch before it failed at its 
   expect found == expected
 }
 
+test "a retry that finds the work done outlasts a power loss, though the first run failed" {
+  _ = add("s", numbered(0, 6), 68)
+  is_withdrawal = each(true, false)
+  Fs.failing_changes = [each(0..30)]
+  _ = add_or_withdraw(is_withdrawal) catch io.Error(_) {}
+  Fs.failing_changes = []
+
+  _ = add_or_withdraw(is_withdrawal)
+  Disk.restart(each(0..4))
+  expect open("s").list() == if is_withdrawal { [] } else { matching(numbered(0, 9), 0, 0) }
+  expect add_or_withdraw(is_withdrawal).is_repeat
+}
+
+fn add_or_withdraw(is_withdrawal: Bool) -> Receipt {
+  if is_withdrawal { withdraw("s", :number(1)) } else { add("s", numbered(6, 9), name: "a") }
+}
+
 test "after a batch that fills the disk, a small one still commits" {
   _ = add("s", numbered(0, 6))
   Fs.free_bytes = 100_000
@@ -683,6 +700,61 @@ test "damage to the history is reported by a check, and harms no cursor and no s
     leave_unfinished_page()
     expect_unchanged_if_damaged(numbered(time, time + 1))
   }
+}
+
+// Makes a store whose catalog and withdrawals have directories, with every other batch withdrawn.
+fn store_with_withdrawals() {
+  for number in 1..=8 { _ = add("s", numbered(number, number + 1), 68, "b{number}") }
+  for number in 1..=7 by 2 { _ = withdraw("s", :number(number)) }
+}
+
+test "a withdrawal or a named add that meets a damaged page leaves the files as they were" {
+  set_time_limit(120s)
+  store_with_withdrawals()
+  leave_unfinished_page()
+  _reader: Snapshot? = if each(true, false) { open("s") } else { none }
+
+  saved = read_head(store_folder()) else panic("there's no store")
+  pages = io.read("s/pages")
+  number = each(2, 7, 8, 9)
+  is_withdrawal = each(true, false)
+  var reports = 0
+  for page in 0..saved.page_count {
+    var damaged = copy pages
+    damaged[page * 68] ^= 0x04
+    io.open_to_write("s/pages").write_at(0, damaged)
+    save_head(store_folder(), saved)
+    before = files()
+    _ = (if is_withdrawal {
+      withdraw("s", :name("b{min(number, 8)}"))
+    } else {
+      add("s", numbered(number, number + 1), name: "b{number}")
+    }) catch e {
+      if e is Damaged(_) { reports += 1 } else { expect e is NameWithdrawn(_) and number == 7 }
+      expect files() == before
+    }
+  }
+
+  expect reports > 0
+}
+
+test "damage to any page in use is reported by a check, and brings back nothing withdrawn" {
+  store_with_withdrawals()
+  (kept, pages) = (open("s").list(), io.read("s/pages"))
+  for page in pages_under(open("s").head.roots()) {
+    var damaged = copy pages
+    damaged[page * 68] ^= 0x04
+    io.save("s/pages", damaged)
+    expect verified_count() fails Damaged { .. }
+    expect (open("s").list() catch Damaged(_) { continue }) == kept
+  }
+}
+
+test "a withdrawal from a store whose pages are gone doesn't create them" {
+  _ = add("s", numbered(0, 3))
+  io.remove("s/pages")
+  expect withdraw("s", :number(1)) fails Damaged { problem: "the file of pages is missing" }
+  expect not io.exists("s/pages")
 }
 
 // Few enough names and contents that they often repeat, with a name that begins like another.
