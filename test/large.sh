@@ -31,10 +31,28 @@ sed '$d' piece > found
 grep '^80:00:00:00:00:00 ' scanned | cmp - found
 
 # One batch of the largest size that README.md gives is stored to its last line.
-{
+largest() {
   yes '80:00:00:00:00:00 1 -60' | head -n 9999999
-  echo '00:00:00:00:00:01 2 -50'
-} | "$PROGRAM" add whole | grep -qx 'committed batch 1: 10000000 added'
+  echo "00:00:00:00:00:01 $1 -50"
+}
+
+largest 2 | "$PROGRAM" add whole --name all | grep -qx 'committed batch 1: 10000000 added'
 "$PROGRAM" check whole > summary
 grep -qx 'observations 10000000' summary
 "$PROGRAM" lookup whole 00:00:00:00:00:01 | grep -qx '00:00:00:00:00:01 2 -50'
+
+# A retry of it is compared to its last line too.
+largest 2 | "$PROGRAM" add whole --name all | grep -qx 'already committed batch 1: 10000000 added'
+code=0
+largest 3 | "$PROGRAM" add whole --name all 2> error || code=$?
+echo "$code $(cat error)" | grep -q '^2 .*different'
+
+# Withdrawing it writes two pages.
+size=$(wc -c < whole/pages)
+"$PROGRAM" withdraw whole all | grep -qx 'withdrew batch 1: 10000000 removed'
+[ "$(wc -c < whole/pages)" -eq $((size + 2 * 4096)) ]
+"$PROGRAM" scan whole > scanned
+[ ! -s scanned ]
+"$PROGRAM" batches whole | grep -qx '1 all 10000000 1 2 withdrawn'
+"$PROGRAM" check whole > summary
+grep -qx 'observations 0' summary

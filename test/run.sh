@@ -32,17 +32,20 @@ done
 cmp pieces expected
 
 # Output that can't be written is an error like any other.
-for command in scan check; do
+for command in scan batches check; do
   code=0
   "$PROGRAM" $command store > /dev/full 2> error || code=$?
   echo "$code $(cat error)" | grep -x '1 apradix: "standard output": the disk is full'
 done
 
-# A copy by hard links can be read, but neither store is added to until it's gone.
+# A copy by hard links can be read, but neither store is changed until it's gone.
 cp -al store linked
 for name in store linked; do
   code=0
   "$PROGRAM" add $name batch 2> error || code=$?
+  echo "$code $(cat error)" | grep '^1 .*another hard link'
+  code=0
+  "$PROGRAM" withdraw $name 1 2> error || code=$?
   echo "$code $(cat error)" | grep '^1 .*another hard link'
   "$PROGRAM" check $name > /dev/null
 done
@@ -65,3 +68,9 @@ done
 code=0
 "$PROGRAM" resume backup "$cursor" > found 2> error || code=$?
 echo "$code $(cat found error)" | grep '^2 apradix: .*this store lacks$'
+
+# With no store, a withdrawal creates nothing.
+code=0
+"$PROGRAM" withdraw missing 1 2> error || code=$?
+echo "$code $(cat error)" | grep '^1 .*no store'
+[ ! -e missing ]
