@@ -478,8 +478,9 @@ test "a cursor outlasts a power loss, even if the batch before it failed at its 
 test "a retry that finds the work done outlasts a power loss, though the first run failed" {
   _ = add("s", numbered(0, 6), 68)
   is_withdrawal = each(true, false)
-  Fs.failing_changes = [each(0..30)]
-  _ = add_or_withdraw(is_withdrawal) catch io.Error(_) {}
+  change = each(0..=40)
+  Fs.failing_changes = [change]
+  _ = add_or_withdraw(is_withdrawal) catch io.Error(_) { expect change < 40 }
   Fs.failing_changes = []
 
   _ = add_or_withdraw(is_withdrawal)
