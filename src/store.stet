@@ -432,6 +432,8 @@ fn lock_folder(path: Path, may_create: Bool) -> (io.Folder, io.Lock) {
       io.Folder.open_to_edit(path) catch io.Error { reason: :missing, .. } { fail NoStore {} }
     }
 
+    // The folder may have just been moved here. `open_or_create` has already made its name durable.
+    if not may_create { io.sync_parent(path) }
     lock = folder.lock()
 
     // Whoever had the lock may have moved the store away, and counts on its being left alone.

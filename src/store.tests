@@ -493,6 +493,14 @@ fn add_or_withdraw(is_withdrawal: Bool) -> Receipt {
   if is_withdrawal { withdraw("s", :number(1)) } else { add("s", numbered(6, 9), name: "a") }
 }
 
+test "a withdrawal outlasts a power loss, though its store was just moved into place" {
+  _ = add("restored", numbered(0, 6), 68)
+  io.rename("restored", "s", durable: false)
+  _ = withdraw("s", :number(1))
+  Disk.restart(each(0..4))
+  expect open("s").list().is_empty()
+}
+
 test "after a batch that fills the disk, a small one still commits" {
   _ = add("s", numbered(0, 6))
   Fs.free_bytes = 100_000
