@@ -50,6 +50,12 @@ pub spec fn Head.uses(self, image: Image, number: u32) -> Bool {
 
 // Returns the links that lead to every page in use.
 pub fn Head.roots(self) -> List<Link> {
+  claim every image: Image {
+    every number: u32 {
+      @uses(image, number) == any root in result { image.leads_to(root, number) }
+    }
+  }
+
   tree.as_list(@root) + tree.as_list(@history.older) + @catalog.roots() + @withdrawals.roots()
 }
 

@@ -235,10 +235,13 @@ pub fn Snapshot.begin(self, prefix: Prefix) -> Cursor {
     result.wants(key) == (prefix.covers(key) and keys.serial_of(key) < @head.observations)
   }
 
-  // The cursor names this state, by its count and its last batch.
+  // The cursor names this state, by its count, its last batch and its last withdrawal.
   claim result.horizon == @head.observations and result.last_batch == @head.history.last
+  claim result.last_withdrawal == @head.withdrawals.last
   claim every image: Image {
-    @is_source_of(result) and has_batches_of(@head, image, result)
+    @is_source_of(result)
+      and has_batches_of(@head, image, result)
+      and has_withdrawals_of(@head, image, result)
   }
 
   cursor.begin(
@@ -252,6 +255,15 @@ spec fn Snapshot.is_source_of(self, begun: Cursor) -> Bool {
 
 spec fn has_batches_of(state: Head, image: Image, begun: Cursor) -> Bool {
   state.history.passed_through(image, state.observations, begun.horizon, begun.last_batch)
+}
+
+spec fn has_withdrawals_of(state: Head, image: Image, begun: Cursor) -> Bool {
+  state.withdrawals.passed_through(image, begun.last_withdrawal)
+}
+
+// Says whether the record had been withdrawn when the scan began.
+spec fn is_hidden(state: Head, image: Image, begun: Cursor, record: Record) -> Bool {
+  state.withdrawals.hides(image, begun.last_withdrawal, keys.serial_of(record.key))
 }
 
 // Passes on the cursor's observations in address order, and stops after `limit` if there is one.
@@ -276,10 +288,13 @@ pub fn Snapshot.scan<E>(
     every emit_record(earlier, _) returned _ { not rest.wants(earlier.key) }
   }
 
-  // It makes nothing up, and each stored record that's wanted is passed on or left to that cursor.
+  // It makes nothing up, and passes on nothing that had been withdrawn when the scan began. Each
+  // other stored record that's wanted is passed on or left to that cursor.
   claim before emit_record(record, _) {
     every image: Image {
-      if @pages.reads_as(image) { image.tree_holds(@head.root, record) }
+      if @pages.reads_as(image) {
+        image.tree_holds(@head.root, record) and not is_hidden(@head, image, from, record)
+      }
     }
   }
 
@@ -288,7 +303,8 @@ pub fn Snapshot.scan<E>(
       if succeeds
           and @pages.reads_as(image)
           and image.tree_holds(@head.root, record)
-          and from.wants(record.key) {
+          and from.wants(record.key)
+          and not is_hidden(@head, image, from, record) {
         emit_record(record) returned _ or (result is some(rest) and rest.wants(record.key))
       }
     }
@@ -300,25 +316,45 @@ pub fn Snapshot.scan<E>(
     @is_source_of(from) and if result is some(rest) { @is_source_of(rest) }
   }
 
-  // It answers only if this store has the batch that the scan began with, and refuses only if not.
+  // It answers only if this store has the batch and the withdrawal that the scan began with, and
+  // refuses only if not.
   claim before emit_record(_, _) {
     every image: Image {
-      if @pages.reads_as(image) { has_batches_of(@head, image, from) }
+      if @pages.reads_as(image) {
+        has_batches_of(@head, image, from) and has_withdrawals_of(@head, image, from)
+      }
     }
   }
 
   claim every image: Image {
-    if succeeds and @pages.reads_as(image) { has_batches_of(@head, image, from) }
+    if succeeds and @pages.reads_as(image) {
+      has_batches_of(@head, image, from) and has_withdrawals_of(@head, image, from)
+    }
   }
 
   claim every image: Image {
     if fails WrongCursor(_) and not emit_record called and @pages.reads_as(image) {
-      not (@is_source_of(from) and has_batches_of(@head, image, from))
+      not (@is_source_of(from)
+        and has_batches_of(@head, image, from)
+        and has_withdrawals_of(@head, image, from))
     }
   }
 
   claim if succeeds and result is some(rest) {
-    rest.horizon == from.horizon and rest.last_batch == from.last_batch
+    rest.horizon == from.horizon
+      and rest.last_batch == from.last_batch
+      and rest.last_withdrawal == from.last_withdrawal
+  }
+
+  // It gives no cursor for withdrawn records alone.
+  claim every image: Image {
+    if succeeds and @pages.reads_as(image) and result is some(rest) {
+      any record: Record {
+        image.tree_holds(@head.root, record)
+          and rest.wants(record.key)
+          and not is_hidden(@head, image, from, record)
+      }
+    }
   }
 
   // It stops early only at its limit, and never goes past it.
@@ -352,7 +388,8 @@ pub fn Snapshot.scan<E>(
       every stored: Record {
         if @pages.reads_as(image)
             and image.tree_holds(@head.root, stored)
-            and from.wants(stored.key) {
+            and from.wants(stored.key)
+            and not hidden.has(keys.serial_of(stored.key)) {
           emit_record(stored) returned _ or walk.has_left(image, stored)
         }
       }
@@ -466,6 +503,22 @@ fn open_to_add(folder: io.Folder, new_page_size: PageSize) -> (Head, PageFile) {
 fn open_pages(folder: io.Folder, base: Head) -> PageFile {
   // No page is freed unless, since the head was read, there has been a moment with no reader.
   claim before PageFile.reuse_all_but(_, _) { io.File.lock(shared: false) returned _ }
+
+  // Every page of the committed trees is in use.
+  claim if succeeds {
+    result.page_size == base.page_size and result.page_count() == base.page_count
+  }
+
+  claim every image: Image {
+    every number: u32 {
+      if succeeds
+          and result.reads_as(image)
+          and number < base.page_count
+          and base.uses(image, number) {
+        result.is_used(number)
+      }
+    }
+  }
 
   file = folder.open_to_write("pages")
   check_size(file, base)

@@ -121,26 +121,92 @@ pub fn Walk.next(edit self, pages: PageFile) -> Record? {
 }
 
 // Leaves out the records below this key, and doesn't read the pages that hold only those.
-pub fn Walk.skip_to(edit self, key: Key) { @first = max(@first, key) }
+pub fn Walk.skip_to(edit self, key: Key) {
+  claim every image: Image {
+    every record: Record {
+      @has_left(image, record) == ((old self).has_left(image, record) and record.key >= key)
+    }
+  }
+
+  @first = max(@first, key)
+}
 
 // Returns every record, in order.
-pub fn all(pages: PageFile, root: Link?) -> List<Record> { list(pages, root, Prefix.new(0, 0)) }
+pub fn all(pages: PageFile, root: Link?) -> List<Record> {
+  claim every image: Image {
+    every record: Record {
+      if succeeds and pages.reads_as(image) { result.has(record) == image.tree_holds(root, record) }
+    }
+  }
+
+  list(pages, root, Prefix.new(0, 0))
+}
 
 // Returns the records whose keys have this address, in order.
 pub fn under(pages: PageFile, root: Link?, address: Address) -> List<Record> {
+  claim every image: Image {
+    every record: Record {
+      if succeeds and pages.reads_as(image) {
+        result.has(record)
+          == (keys.address_of(record.key) == address and image.tree_holds(root, record))
+      }
+    }
+  }
+
   list(pages, root, Prefix.new(keys.key_of(address, 0), keys.address_bits))
 }
 
 fn list(pages: PageFile, root: Link?, prefix: Prefix) -> List<Record> {
+  claim every image: Image {
+    every record: Record {
+      if succeeds and pages.reads_as(image) {
+        result.has(record) == (prefix.covers(record.key) and image.tree_holds(root, record))
+      }
+    }
+  }
+
   var walk = Walk.new(root, prefix.first, prefix.last()), found = List<Record>()
-  while walk.next(pages) is some(record) { found.push(record) }
+  while walk.next(pages) is some(record) {
+    invariant every image: Image {
+      every stored: Record {
+        if pages.reads_as(image) {
+          (found.has(stored) or walk.has_left(image, stored))
+            == (prefix.covers(stored.key) and image.tree_holds(root, stored))
+        }
+      }
+    }
+
+    found.push(record)
+  }
+
   found
 }
 
 // Says whether the tree has each of these records, which are in order. It reads no page twice.
 pub fn has_all(pages: PageFile, root: Link?, records: [Record]) -> Bool {
+  proved require every i in 1..records.size { records[i - 1].key < records[i].key }
+  claim every image: Image {
+    if succeeds and pages.reads_as(image) {
+      result == every record in records { image.tree_holds(root, record) }
+    }
+  }
+
   var walk = Walk.new(root, 0, Prefix.new(0, 0).last())
-  for record in records {
+  for at, record in records {
+    invariant every image: Image {
+      if pages.reads_as(image) {
+        every i in 0..at { image.tree_holds(root, records[i]) }
+      }
+    }
+
+    invariant every image: Image {
+      every stored: Record {
+        if pages.reads_as(image) and (at == 0 or stored.key > records[at - 1].key) {
+          walk.has_left(image, stored) == image.tree_holds(root, stored)
+        }
+      }
+    }
+
     walk.skip_to(record.key)
     if walk.next(pages) != record { return false }
   }

@@ -9,6 +9,7 @@
 //
 // These are two trees in the same file as the observations, with a record in each for a withdrawal.
 import ./catalog { Batch, BatchNumber }
+import ./image { Image }
 import ./keys { Serial, address_of, key_of, serial_of }
 import ./page { Link, Record }
 import ./page_file { Damaged, PageFile }
@@ -27,12 +28,34 @@ pub fn Withdrawals.roots(self) -> List<Link> { tree.as_list(@by_batch) + tree.as
 // Returns how many withdrawals there were when this was the last.
 fn count_up_to(last: Withdrawal?) -> Serial { last?.order else 0 }
 
+// Says whether an observation had been withdrawn when `last` was the last withdrawal.
+pub spec fn Withdrawals.hides(self, image: Image, last: Withdrawal?, serial: Serial) -> Bool {
+  last is some(withdrawal) and any record: Record {
+    image.tree_holds(@by_serial, record) and run_hides(record, withdrawal.order, serial)
+  }
+}
+
+spec fn run_hides(record: Record, count: Int, serial: Int) -> Bool {
+  serial_of(record.key) <= count and address_of(record.key) <= serial < record.time
+}
+
+// What `includes` means, going by what the file holds.
+pub spec fn Withdrawals.passed_through(self, image: Image, last: Withdrawal?) -> Bool {
+  if last is some(withdrawal) and last != @last {
+    withdrawal.order < count_up_to(@last) and image.tree_holds(@by_batch, withdrawal.record())
+  }
+}
+
 fn Withdrawals.next(self, batch: Batch, id: Int) -> Withdrawal {
   Withdrawal { order: count_up_to(@last) + 1, batch: batch.number, id }
 }
 
 // Says whether this was the last withdrawal at some time, so that the store has all before it too.
 pub fn Withdrawals.includes(self, pages: PageFile, last: Withdrawal?) -> Bool {
+  claim every image: Image {
+    if succeeds and pages.reads_as(image) { result == @passed_through(image, last) }
+  }
+
   withdrawal = last else return true
   last == @last
     or (withdrawal.order < count_up_to(@last)
@@ -49,10 +72,23 @@ pub fn Withdrawals.batch_numbers(self, pages: PageFile) -> Set<Int> {
 
 // Returns the serial numbers that were withdrawn when `last` was the last withdrawal.
 pub fn Withdrawals.hidden(self, pages: PageFile, last: Withdrawal?) -> Hidden {
+  claim every image: Image {
+    every serial: Serial {
+      if succeeds and pages.reads_as(image) { result.has(serial) == @hides(image, last, serial) }
+    }
+  }
+
   if last is none { return Hidden { runs: [] } }
 
+  records = tree.all(pages, @by_serial)
   var runs = List<Run>()
-  for record in tree.all(pages, @by_serial) {
+  for at, record in records {
+    invariant are_apart(runs)
+    invariant every serial: Serial {
+      any_has(runs, serial)
+        == any done in records[..at] { run_hides(done, count_up_to(last), serial) }
+    }
+
     run = Run { first: address_of(record.key), end: Serial.of(record.time) else fail mismatch() }
     if serial_of(record.key) > count_up_to(last) or run.end <= run.first { continue }
     if runs.last() is some(previous) and previous.end > run.first {
@@ -118,11 +154,29 @@ fn run_record(batch: Batch, order: Serial) -> Record {
 // The serial numbers from `first` to just before `end`.
 data Run { first: Serial, end: Serial }
 
-// The serial numbers that a scan leaves out, as runs that are in order and don't overlap.
+spec fn any_has(runs: [Run], serial: Int) -> Bool {
+  any run in runs { run.first <= serial < run.end }
+}
+
+spec fn are_apart(runs: [Run]) -> Bool {
+  every i in 0..runs.size {
+    runs[i].first < runs[i].end and every j in 0..i { runs[j].end <= runs[i].first }
+  }
+}
+
+// The serial numbers that a scan leaves out.
 pub type Hidden { runs: List<Run> }
+  claim are_apart(@runs)
+
+pub spec fn Hidden.has(self, serial: Serial) -> Bool { any_has(@runs, serial) }
 
 // Returns the end of the run that has this serial number, or none if it isn't hidden.
 pub fn Hidden.until(self, serial: Serial) -> Serial? {
+  claim (result is not none) == @has(serial)
+  claim every other: Serial {
+    if result is some(end) and serial <= other < end { @has(other) }
+  }
+
   run = try @runs.get(@runs.partition_point(one => one.end <= serial))
   if run.first <= serial { run.end } else { none }
 }
