@@ -85,9 +85,7 @@ pub fn add(
   claim before io.Folder.save(_, _, _, _, _) { found_pages_unshared() }
 
   // A store that's reported as damaged has had nothing written, cut off or saved.
-  claim if fails Damaged(_) {
-    io.File.write_at never called and io.File.resize never called and io.Folder.save never called
-  }
+  claim if fails Damaged(_) { changed_nothing() }
 
   // Only recovery cuts the file, and only it and the commit replace the head.
   claim never uses io.File.resize except [recover]
@@ -152,6 +150,57 @@ fn is_same_batch(base: Head, pages: PageFile, earlier: Batch, batch: [Observatio
 // Takes a batch out of every scan that begins later, unless that's been done. When it returns, the
 // withdrawal will survive a kill or a power loss.
 pub fn withdraw(path: Path, which: NumberOrName) -> Receipt {
+  // It keeps to the same order as `add`, under the same lock and the same test for hard links.
+  claim before io.File.write_at(_, _, _) { io.Folder.save(durable: true) returned _ }
+  claim before read_head(_) { io.Folder.lock(shared: false) returned _ }
+  claim before io.File.lock(_, _, _) { read_head returned _ }
+  claim before file_details.metadata_in(_, _) { io.Folder.lock(shared: false) returned _ }
+  claim before io.File.write_at(_, _, _) { found_pages_unshared() }
+  claim before io.File.resize(_, _) { found_pages_unshared() }
+  claim before io.Folder.save(_, _, _, _, _) { found_pages_unshared() }
+
+  // It changes nothing if it reports damage, is refused or finds the work done, and makes no store.
+  claim if fails Damaged(_) or fails WrongBatch(_) or fails NoStore(_) { changed_nothing() }
+  claim if succeeds and result.is_repeat { changed_nothing() and synced_everything() }
+  claim io.Folder.open_or_create never called
+
+  // Recovery cuts off no committed page, and the head that it saves is the one that was found.
+  claim never uses io.File.resize except [recover]
+  claim never uses io.Folder.save except [recover, commit_withdrawal]
+  claim before io.File.resize(_, size) {
+    last read_head returned saved and saved is some(found) and size >= found.committed_bytes()
+  }
+
+  claim before recover(_, base, _) { last read_head returned saved and saved == base }
+
+  // It's committed once, on top of that head, and starts with every committed page in use.
+  claim never uses io.File.write_at except [commit_withdrawal]
+  claim if succeeds and not result.is_repeat { commit_withdrawal returned _ }
+  claim before commit_withdrawal(_, base, pages, _) {
+    pages.page_size == base.page_size
+      and pages.page_count() == base.page_count
+      and not commit_withdrawal called
+      and last read_head returned saved
+      and saved == base
+  }
+
+  claim before commit_withdrawal(_, base, pages, _) {
+    every image: Image {
+      every number: u32 {
+        if pages.reads_as(image) and number < base.page_count and base.uses(image, number) {
+          pages.is_used(number)
+        }
+      }
+    }
+  }
+
+  // It withdraws no batch twice.
+  claim before commit_withdrawal(_, base, pages, batch) {
+    every image: Image {
+      if pages.reads_as(image) { not base.withdrawals.lists(image, batch.number) }
+    }
+  }
+
   (folder, _writer_lock) = lock_folder(path, may_create: false)
   check_unshared(folder)
   base = read_head(folder) else fail NoStore {}
@@ -192,6 +241,16 @@ fn confirm(folder: io.Folder, pages: PageFile, batch: Batch) -> Receipt {
   folder.sync("head")
   folder.sync()
   Receipt { batch: batch.number, count: batch.count(), is_repeat: true }
+}
+
+spec fn changed_nothing() -> Bool {
+  io.File.write_at never called and io.File.resize never called and io.Folder.save never called
+}
+
+spec fn synced_everything() -> Bool {
+  io.File.sync returned _
+    and io.Folder.sync(path: "head") returned _
+    and io.Folder.sync(path: "") returned _
 }
 
 spec fn found_pages_unshared() -> Bool {
@@ -588,6 +647,7 @@ fn commit(
       and result.observations == base.observations + records.size
       and result.store_id == base.store_id
       and result.page_size == base.page_size
+      and result.withdrawals == base.withdrawals
   }
 
   // It counts every page that there was or that was written, so the next run cuts none of them off.
@@ -657,6 +717,49 @@ fn commit(
 }
 
 fn commit_withdrawal(folder: io.Folder, base: Head, take pages: PageFile, batch: Batch) -> Head {
+  // It writes and syncs as `commit` does.
+  claim before io.Folder.save(_, _, _, _, _) { io.File.sync returned _ }
+  claim before io.File.write_at(_, _, _) { io.File.sync never called }
+  claim if succeeds { io.Folder.save(durable: true) returned _ }
+  claim before io.File.write_at(_, at, written) { pages.may_write(at, written) }
+  claim before io.File.write_at(_, at, _) { io.File.write_at(at: at) never returned _ }
+  claim if succeeds { result.page_count >= pages.page_count() }
+  claim if succeeds {
+    every io.File.write_at(_, at, _) returned _ { at < result.page_count * pages.page_size }
+  }
+
+  // The head that's saved has the same observations, batches and names, and one more withdrawal.
+  claim if succeeds {
+    save_head(next: result) returned _
+      and result == Head { ..base, page_count: result.page_count, withdrawals: result.withdrawals }
+  }
+
+  // A scan that begins later leaves out all of the batch, and nothing else that it wouldn't have.
+  claim every image: Image {
+    every serial: Serial {
+      if succeeds and pages.ends_as(image) and base.withdrawals.are_in_order(image) {
+        result.withdrawals.hides(image, result.withdrawals.last, serial)
+          == (base.withdrawals.hides(image, base.withdrawals.last, serial)
+            or batch.first <= serial < batch.end)
+      }
+    }
+  }
+
+  // One that has begun is still answered, and finds no more or less than it would have.
+  claim every image: Image {
+    every begun: Cursor {
+      every record: Record {
+        if succeeds
+            and pages.ends_as(image)
+            and base.withdrawals.are_in_order(image)
+            and has_withdrawals_of(base, image, begun) {
+          has_withdrawals_of(result, image, begun)
+            and is_hidden(result, image, begun, record) == is_hidden(base, image, begun, record)
+        }
+      }
+    }
+  }
+
   next_withdrawals = base.withdrawals.followed_by(edit pages, batch, random_id())
   pages.sync()
   next = Head { ..base, page_count: pages.page_count(), withdrawals: next_withdrawals }

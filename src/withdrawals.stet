@@ -46,6 +46,26 @@ pub spec fn Withdrawals.passed_through(self, image: Image, last: Withdrawal?) ->
   }
 }
 
+pub spec fn Withdrawals.lists(self, image: Image, number: BatchNumber) -> Bool {
+  any record: Record {
+    address_of(record.key) == number and image.tree_holds(@by_batch, record)
+  }
+}
+
+// Says whether the trees have the last withdrawal, and none after it. That's true of a new store,
+// and each withdrawal keeps it so.
+pub spec fn Withdrawals.are_in_order(self, image: Image) -> Bool {
+  (if @last is some(last) { image.tree_holds(@by_batch, last.record()) }) and every record: Record {
+    (if image.tree_holds(@by_serial, record) { 1 <= serial_of(record.key) <= count_up_to(@last) })
+      and if image.tree_holds(@by_batch, record) {
+        serial_of(record.key) < count_up_to(@last)
+          or (@last is some(last) and record == last.record())
+      }
+  }
+}
+
+pub proof fn a_new_store_is_in_order(image: Image) { claim Withdrawals {}.are_in_order(image) }
+
 fn Withdrawals.next(self, batch: Batch, id: Int) -> Withdrawal {
   Withdrawal { order: count_up_to(@last) + 1, batch: batch.number, id }
 }
@@ -63,6 +83,10 @@ pub fn Withdrawals.includes(self, pages: PageFile, last: Withdrawal?) -> Bool {
 }
 
 pub fn Withdrawals.has_batch(self, pages: PageFile, number: BatchNumber) -> Bool {
+  claim every image: Image {
+    if succeeds and pages.reads_as(image) { result == @lists(image, number) }
+  }
+
   not tree.under(pages, @by_batch, number).is_empty()
 }
 
@@ -126,6 +150,49 @@ fn mismatch() -> Damaged {
 
 // Returns the withdrawals after one more, of a batch that's still kept.
 pub fn Withdrawals.followed_by(self, edit pages: PageFile, batch: Batch, id: Int) -> Withdrawals {
+  // Its batch is withdrawn, and no other's state changes.
+  claim every image: Image {
+    every number: BatchNumber {
+      if succeeds and pages.ends_as(image) {
+        result.lists(image, number) == (@lists(image, number) or number == batch.number)
+      }
+    }
+  }
+
+  // A scan that begins now leaves out all of the batch too, and nothing else.
+  claim every image: Image {
+    every serial: Serial {
+      if succeeds and pages.ends_as(image) and @are_in_order(image) {
+        result.hides(image, result.last, serial)
+          == (@hides(image, @last, serial) or batch.first <= serial < batch.end)
+      }
+    }
+  }
+
+  // One that has begun leaves out what it did.
+  claim every image: Image {
+    every last: Withdrawal? {
+      every serial: Serial {
+        if succeeds and pages.ends_as(image) and @passed_through(image, last) {
+          result.hides(image, last, serial) == @hides(image, last, serial)
+        }
+      }
+    }
+  }
+
+  // It forgets no withdrawal, and makes none up.
+  claim every image: Image {
+    every last: Withdrawal? {
+      if succeeds and pages.ends_as(image) and @are_in_order(image) {
+        result.passed_through(image, last) == (@passed_through(image, last) or last == result.last)
+      }
+    }
+  }
+
+  claim every image: Image {
+    if succeeds and pages.ends_as(image) and @are_in_order(image) { result.are_in_order(image) }
+  }
+
   next = @next(batch, id)
   Withdrawals {
     last: next,
