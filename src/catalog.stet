@@ -7,6 +7,7 @@
 // A second tree leads from a name's hash to the number of each batch whose name has that hash.
 import crc
 import ./batch_name { Name }
+import ./image { Image }
 import ./keys { Address, Serial }
 import ./observation { Observation }
 import ./page { Link, Record }
@@ -34,6 +35,13 @@ pub fn Batch.new(
   first: Serial,
   observations: [Observation],
 ) -> Batch {
+  claim result.count() == observations.size
+  claim every seen in observations { result.earliest <= seen.time <= result.latest }
+  claim if not observations.is_empty() {
+    (any seen in observations { seen.time == result.earliest })
+      and any seen in observations { seen.time == result.latest }
+  }
+
   Batch {
     number,
     name,
@@ -50,6 +58,19 @@ pub data Catalog { batches: Link? = none, names: Link? = none }
 
 pub fn Catalog.roots(self) -> List<Link> { tree.as_list(@batches) + tree.as_list(@names) }
 
+// Says whether the catalog has this batch's serial numbers.
+pub spec fn Catalog.has_run_of(self, image: Image, batch: Batch) -> Bool {
+  image.tree_holds(@batches, field(batch.number, 0, batch.first))
+    and image.tree_holds(@batches, field(batch.number, 1, batch.end))
+}
+
+// Says whether the catalog gives this batch this name.
+pub spec fn Catalog.has_name(self, image: Image, number: BatchNumber, name: Name) -> Bool {
+  image.tree_holds(@names, index_record(number, name)) and every index in 0..piece_count(name) {
+    image.tree_holds(@batches, name_record(number, name, index))
+  }
+}
+
 // Returns every batch, by number.
 pub fn Catalog.list(self, pages: PageFile) -> List<Batch> {
   tree.all(pages, @batches)
@@ -58,15 +79,56 @@ pub fn Catalog.list(self, pages: PageFile) -> List<Batch> {
 }
 
 pub fn Catalog.numbered(self, pages: PageFile, number: BatchNumber) -> Batch? {
+  // It returns the batch that's written as just the records under that number.
+  claim every image: Image {
+    every record: Record {
+      if succeeds and pages.reads_as(image) {
+        (result is some(batch) and batch.is_written_with(record))
+          == (keys.address_of(record.key) == number and image.tree_holds(@batches, record))
+      }
+    }
+  }
+
+  claim if succeeds and result is some(batch) { batch.number == number }
+  claim every image: Image {
+    if succeeds and pages.reads_as(image) and result is some(batch) { @has_run_of(image, batch) }
+  }
+
   records = tree.under(pages, @batches, number)
   if records.is_empty() { none } else { batch_from(records) }
 }
 
 pub fn Catalog.named(self, pages: PageFile, name: Name) -> Batch? {
-  for record in tree.under(pages, @names, hash(name)) {
+  // It misses no batch that has the name, and takes no other for it.
+  claim every image: Image {
+    every number: BatchNumber {
+      if succeeds and pages.reads_as(image) and result is none {
+        not @has_name(image, number, name)
+      }
+    }
+  }
+
+  claim if succeeds and result is some(batch) { batch.name == name and @names is not none }
+  claim every image: Image {
+    if succeeds and pages.reads_as(image) and result is some(batch) { @has_run_of(image, batch) }
+  }
+
+  if @names is none { return none }
+
+  records = tree.under(pages, @names, hash(name))
+  for at, record in records {
+    invariant every image: Image {
+      every number: BatchNumber {
+        if pages.reads_as(image) and records[..at].has(index_record(number, name)) {
+          not @has_name(image, number, name)
+        }
+      }
+    }
+
     number = BatchNumber.of(keys.serial_of(record.key)) else fail stray_name()
     batch = @numbered(pages, number) else fail stray_name()
     if batch.name == name { return batch }
+    proof is_written_with_one_name(batch, name)
   }
 
   none
@@ -98,6 +160,33 @@ pub fn Catalog.verify(self, pages: PageFile, batch_count: Int, observations: Int
 
 // Returns the catalog with one more batch, whose number is new.
 pub fn Catalog.followed_by(self, edit pages: PageFile, batch: Batch) -> Catalog {
+  // It has the batch, and the batch's name is taken.
+  claim every image: Image {
+    if succeeds and pages.ends_as(image) {
+      result.has_run_of(image, batch)
+        and if batch.name is some(name) { result.has_name(image, batch.number, name) }
+    }
+  }
+
+  // Every other batch is as it was, and every name that was taken still is.
+  claim every image: Image {
+    every record: Record {
+      if succeeds and pages.ends_as(image) and keys.address_of(record.key) != batch.number {
+        image.tree_holds(result.batches, record) == image.tree_holds(@batches, record)
+      }
+    }
+  }
+
+  claim every image: Image {
+    every number: BatchNumber {
+      every name: Name {
+        if succeeds and pages.ends_as(image) and @has_name(image, number, name) {
+          result.has_name(image, number, name)
+        }
+      }
+    }
+  }
+
   Catalog {
     batches: tree.insert(edit pages, @batches, batch.records()),
     names: tree.insert(edit pages, @names, batch.index_records()),
@@ -110,7 +199,41 @@ pub fn Catalog.check_next(self, pages: PageFile, batch: Batch) {
   tree.check_insert(pages, @names, batch.index_records())
 }
 
+spec fn Batch.is_written_with(self, record: Record) -> Bool {
+  record == field(@number, 0, @first)
+    or record == field(@number, 1, @end)
+    or record == field(@number, 2, @earliest)
+    or record == field(@number, 3, @latest)
+    or (@name is some(name)
+      and any index in 0..piece_count(name) { record == name_record(@number, name, index) })
+}
+
+proof fn is_written_with_one_name(batch: Batch, name: Name) {
+  spec has_each_piece = every index in 0..piece_count(name) {
+    batch.is_written_with(name_record(batch.number, name, index))
+  }
+
+  claim if has_each_piece { batch.name == name }
+
+  if not has_each_piece { return }
+  prove batch.is_written_with(name_record(batch.number, name, 0))
+  own = batch.name else return
+  prove own.size == name.size
+  prove every at in 0..name.size { own[at] == name[at] } by {
+    prove batch.is_written_with(name_record(batch.number, name, at / piece_bytes))
+    same_piece_has_same_bytes(batch.number, own, name, at)
+  }
+}
+
+proof fn same_piece_has_same_bytes(number: BatchNumber, a: Name, b: Name, at: Size) {
+  require at < a.size and a.size == b.size
+  require name_record(number, a, at / piece_bytes) == name_record(number, b, at / piece_bytes)
+  claim a[at] == b[at] by { cases at % piece_bytes }
+}
+
 fn Batch.records(self) -> List<Record> {
+  claim every record: Record { result.has(record) == @is_written_with(record) }
+
   fields: List<Record> = [
     field(@number, 0, @first),
     field(@number, 1, @end),
@@ -118,16 +241,19 @@ fn Batch.records(self) -> List<Record> {
     field(@number, 3, @latest),
   ]
 
-  if @name is some(name) { fields + name_records(@number, name) } else { fields }
+  name = @name else return fields
+  fields + List.filled_by(piece_count(name), index => name_record(@number, name, index))
 }
 
+fn piece_count(name: Name) -> Int { name.size.ceil_div(piece_bytes) }
+
 // Each piece has the name's size where a signal would go, and the last is padded with zeros.
-fn name_records(number: BatchNumber, name: Name) -> List<Record> {
+fn name_record(number: BatchNumber, name: Name, index: Int) -> Record {
+  require 0 <= index < piece_count(name)
+
   padded = concat([name, [0; piece_bytes]])
-  List.filled_by(name.size.ceil_div(piece_bytes), index => {
-    piece = Int.wrap(padded.load_be64(index * piece_bytes))
-    Record { ..field(number, fields_before_name + index, piece), signal: i16(name.size) }
-  })
+  piece = Int.wrap(padded.load_be64(index * piece_bytes))
+  Record { ..field(number, fields_before_name + index, piece), signal: i16(name.size) }
 }
 
 fn Batch.index_records(self) -> List<Record> {

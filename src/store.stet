@@ -78,6 +78,35 @@ pub fn add(
       and (saved == base or (saved is none and base.is_new()))
   }
 
+  // It's listed under the name that was given, and only if no batch in that head has the name.
+  claim before commit(_, base, pages, _, entry) {
+    entry.name == name and every image: Image {
+      every number: BatchNumber {
+        if pages.reads_as(image) and name is some(wanted) {
+          not base.catalog.has_name(image, number, wanted)
+        }
+      }
+    }
+  }
+
+  // A name that's taken changes nothing, and a repeat is reported only once the store is synced.
+  claim if fails NameTaken(_) or fails NameWithdrawn(_) { changed_nothing() }
+  claim if succeeds and result.is_repeat { changed_nothing() and synced_everything() }
+
+  // It's a repeat only if the batch with that name is kept, and has just these observations.
+  claim if succeeds and result.is_repeat { confirm returned result }
+  claim before confirm(_, pages, earlier) {
+    earlier.name == name
+      and last read_head returned saved
+      and saved is some(base)
+      and every image: Image {
+        if pages.reads_as(image) {
+          not base.withdrawals.lists(image, earlier.number)
+            and holds_batch(base, image, earlier, batch)
+        }
+      }
+  }
+
   // Nothing is changed unless, under the lock, no other store was found to share the pages.
   claim before file_details.metadata_in(_, _) { io.Folder.lock(shared: false) returned _ }
   claim before io.File.write_at(_, _, _) { found_pages_unshared() }
@@ -144,7 +173,17 @@ pub fn add(
 
 // Serial numbers give the order, so it's compared with the observations themselves, and not a hash.
 fn is_same_batch(base: Head, pages: PageFile, earlier: Batch, batch: [Observation]) -> Bool {
+  claim every image: Image {
+    if succeeds and pages.reads_as(image) { result == holds_batch(base, image, earlier, batch) }
+  }
+
   earlier.count() == batch.size and tree.has_all(pages, base.root, records_of(batch, earlier.first))
+}
+
+spec fn holds_batch(state: Head, image: Image, entry: Batch, batch: [Observation]) -> Bool {
+  entry.count() == batch.size and every record: Record {
+    if is_from_batch(record, batch, entry.first) { image.tree_holds(state.root, record) }
+  }
 }
 
 // Takes a batch out of every scan that begins later, unless that's been done. When it returns, the
@@ -194,11 +233,24 @@ pub fn withdraw(path: Path, which: NumberOrName) -> Receipt {
     }
   }
 
-  // It withdraws no batch twice.
+  // It withdraws the batch that was asked for, as the catalog has it, and no batch twice.
   claim before commit_withdrawal(_, base, pages, batch) {
-    every image: Image {
-      if pages.reads_as(image) { not base.withdrawals.lists(image, batch.number) }
+    is_meant(batch, which) and every image: Image {
+      if pages.reads_as(image) {
+        base.catalog.has_run_of(image, batch) and not base.withdrawals.lists(image, batch.number)
+      }
     }
+  }
+
+  // It's a repeat only if that batch has been withdrawn.
+  claim if succeeds and result.is_repeat { confirm returned result }
+  claim before confirm(_, pages, batch) {
+    is_meant(batch, which)
+      and last read_head returned saved
+      and saved is some(base)
+      and every image: Image {
+        if pages.reads_as(image) { base.withdrawals.lists(image, batch.number) }
+      }
   }
 
   (folder, _writer_lock) = lock_folder(path, may_create: false)
@@ -220,6 +272,13 @@ pub fn withdraw(path: Path, which: NumberOrName) -> Receipt {
   }
 
   Receipt { batch: batch.number, count: batch.count(), is_repeat: false }
+}
+
+spec fn is_meant(batch: Batch, which: NumberOrName) -> Bool {
+  match which {
+    :name(name) => batch.name == name
+    :number(number) => batch.number == number
+  }
 }
 
 fn find_batch(base: Head, pages: PageFile, which: NumberOrName) -> Batch {
@@ -631,6 +690,11 @@ fn commit(
 ) -> Head {
   proved require every record in records { keys.serial_of(record.key) >= base.observations }
 
+  // The entry's run has the serial numbers of this batch, and of no other.
+  proved require entry.number == base.batches + 1
+  proved require entry.first == base.observations and entry.count() == records.size
+  proved require every record in records { keys.serial_of(record.key) < entry.end }
+
   // The head moves only after the new pages are durable, and success means that it has moved.
   claim before io.Folder.save(_, _, _, _, _) { io.File.sync returned _ }
   claim before io.File.write_at(_, _, _) { io.File.sync never called }
@@ -687,6 +751,24 @@ fn commit(
         has_batches_of(result, image, begun)
           == (has_batches_of(base, image, begun)
             or (begun.horizon == result.observations and begun.last_batch == result.history.last))
+      }
+    }
+  }
+
+  // The same head takes the batch's name, and keeps each name that was taken.
+  claim every image: Image {
+    if succeeds and pages.ends_as(image) {
+      result.catalog.has_run_of(image, entry)
+        and if entry.name is some(name) { result.catalog.has_name(image, entry.number, name) }
+    }
+  }
+
+  claim every image: Image {
+    every number: BatchNumber {
+      every name: Name {
+        if succeeds and pages.ends_as(image) and base.catalog.has_name(image, number, name) {
+          result.catalog.has_name(image, number, name)
+        }
       }
     }
   }
