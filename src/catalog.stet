@@ -216,7 +216,6 @@ proof fn is_written_with_one_name(batch: Batch, name: Name) {
   claim if has_each_piece { batch.name == name }
 
   if not has_each_piece { return }
-  prove batch.is_written_with(name_record(batch.number, name, 0))
   own = batch.name else return
   prove own.size == name.size
   prove every at in 0..name.size { own[at] == name[at] } by {

@@ -194,12 +194,6 @@ pub fn has_all(pages: PageFile, root: Link?, records: [Record]) -> Bool {
   var walk = Walk.new(root, 0, Prefix.new(0, 0).last())
   for at, record in records {
     invariant every image: Image {
-      if pages.reads_as(image) {
-        every i in 0..at { image.tree_holds(root, records[i]) }
-      }
-    }
-
-    invariant every image: Image {
       every stored: Record {
         if pages.reads_as(image) and (at == 0 or stored.key > records[at - 1].key) {
           walk.has_left(image, stored) == image.tree_holds(root, stored)

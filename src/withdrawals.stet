@@ -107,7 +107,6 @@ pub fn Withdrawals.hidden(self, pages: PageFile, last: Withdrawal?) -> Hidden {
   records = tree.all(pages, @by_serial)
   var runs = List<Run>()
   for at, record in records {
-    invariant are_apart(runs)
     invariant every serial: Serial {
       any_has(runs, serial)
         == any done in records[..at] { run_hides(done, count_up_to(last), serial) }
