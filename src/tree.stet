@@ -26,6 +26,12 @@ pub fn insert(edit pages: PageFile, root: Link?, records: [Record]) -> Link? {
   claim pages.page_count() >= old pages.page_count()
   claim every io.File.write_at(_, at, _) returned _ { at < pages.page_count() * pages.page_size }
 
+  // It writes over no page that's in use, and frees none, so one tree can be changed after another.
+  claim before io.File.write_at(_, at, written) { (old pages).may_write(at, written) }
+  claim every number: u32 {
+    if (old pages).is_used(number) { pages.is_used(number) }
+  }
+
   links = merge(edit pages, as_list(root), records)
   if links.is_empty() { none } else { seal(edit pages, links) }
 }
