@@ -10,7 +10,8 @@
 
 1. A batch that I was told is committed, or already committed, is never lost, whenever a later run
    is killed. Nor is a withdrawal that I was told of.
-2. A batch is stored, or withdrawn, whole or not at all, even if the run dies halfway through a split.
+2. A batch is stored, or withdrawn, whole or not at all, even if the run dies halfway through a
+   split.
 3. A scan gives me every observation that matches its prefix and wasn't withdrawn when it began, and
    no other, in address order.
 4. Resuming a cursor never skips or repeats an observation that was there when the scan began,
