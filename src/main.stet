@@ -137,7 +137,7 @@ fn each_line_with_ending<E>(file: Path?, handle: fn([u8]) fails E) {
 
 fn read_name(text: Str) -> Name {
   Name.of(text) else fail BadInput {
-    message: "a name is 1 to 64 ASCII letters, digits, dots, underscores and hyphens, begins with a letter or digit, and isn't all digits",
+    message: "a name is 1 to 64 of A-Z a-z 0-9 . _ -, not all digits, and can't start with . _ -",
   }
 }
 

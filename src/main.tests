@@ -890,10 +890,7 @@ test "batches that earlier versions added aren't listed, and later ones are" wit
 test "they can't be withdrawn, and their cursors outlast the withdrawal of later ones"
     with scenarios {
   with_store_with_ids(() => {
-    unlisted = refused(
-      2,
-      "an earlier version added that batch, and didn't record which observations are in it",
-    )
+    unlisted = refused(2, "an earlier version added that batch, and didn't record its contents")
     files = files_of("s")
     expect run_command("withdraw s 2") == unlisted and files_of("s") == files
 

@@ -43,7 +43,7 @@ pub data NameWithdrawn { batch: BatchNumber }
 
 pub table WrongBatch | message: LogLine {
   unknown            | "there's no such batch in this store"
-  unlisted           | "an earlier version added that batch, and didn't record which observations are in it"
+  unlisted           | "an earlier version added that batch, and didn't record its contents"
 }
 
 // The batch that a writer was asked about, and whether an earlier run had already done the work.
