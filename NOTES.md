@@ -2,9 +2,13 @@
 
 ## Open questions about the spec
 
-- Does a copy that lacks only the withdrawal of an empty batch refuse a cursor? A withdrawal "counts
-  as a batch does", and a missing empty batch is let off. But the ticket also says that a copy which
-  lacks a withdrawal refuses the cursor, with no exception. For now it's refused.
+- What should `--batch` print for a withdrawn batch? Its ticket says as many lines as the batch's
+  COUNT, which `batches` still shows. But rule 12 keeps that batch out of every later scan, and the
+  ticket doesn't lift it. So for now it prints nothing, and exits with 0.
+- Is `--batch` with `--limit` worth an index by batch? It has to read past other batches'
+  observations to find its next line, or to learn that there's none. So it can take longer than the
+  same limit without `--batch`, though no longer than the scan without either. An index would slow
+  each `add`, and the batches that are already stored wouldn't be in it. For now there's none.
 
 ## Rules that must always hold
 
@@ -12,8 +16,8 @@
    is killed. Nor is a withdrawal that I was told of.
 2. A batch is stored, or withdrawn, whole or not at all, even if the run dies halfway through a
    split.
-3. A scan gives me every observation that matches its prefix and wasn't withdrawn when it began, and
-   no other, in address order.
+3. A scan gives me every observation that matches its prefix, is in the batch that I asked for, if
+   any, and wasn't withdrawn when it began, and no other, in address order.
 4. Resuming a cursor never skips or repeats an observation that was there when the scan began,
    however the pages have split since, and wherever the scan stopped.
 5. Runs at the same time never lose each other's batches or withdrawals, and a scan or a listing
@@ -26,6 +30,8 @@
 11. However often I add under one name, one batch at most is stored.
 12. A withdrawal takes all of its batch, and nothing else, out of every scan that begins later.
 13. A withdrawal changes no scan that had already begun.
+14. When I ask for one batch, I never get an observation that another batch added, even on resuming.
+15. Without `--batch`, every answer is as it was before that option, cursors included, and as fast.
 
 ## Other rules
 
@@ -42,7 +48,9 @@
 - `--limit 0` prints only a cursor, which fixes the start of a scan for later. If nothing matches,
   there's no cursor either.
 - A cursor is refused by another store. A copy of its own that lacks only empty batches takes it,
-  even if they have names.
+  even if they have names. One that lacks only the withdrawal of an empty batch refuses it.
+- A cursor from a scan of one batch is taken or refused by a copy as any other is. So the copy needs
+  all that the store had when the scan began, and not just that batch.
 - A bad name is refused before the batch is read. A BATCH that's neither a number nor a name is
   refused before the store is opened. A batch's number may have leading zeros.
 - An `add` with a taken name, and a `withdraw` that's repeated or refused, change neither file. They
