@@ -3,7 +3,7 @@ import bytes { Bytes }
 import codec
 import ./checksummed
 import ./history { BatchId }
-import ./keys { Key, Prefix, Serial, serial_of }
+import ./keys { Key, Prefix, Run, Serial, serial_of }
 import ./withdrawals { Withdrawal }
 
 pub data Cursor {
@@ -13,9 +13,21 @@ pub data Cursor {
   horizon: Serial,  // observations from this serial number on came after the scan began
   last_batch: BatchId? = none,  // the one that ended at the horizon, unless it had no id
   last_withdrawal: Withdrawal? = none,  // any after this one came after the scan began
+  only: Run? = none,  // the serial numbers of the batch that was asked for, if one was
 }
 
-Cursor is Bytes { is_saved = true }
+// A token begins with this. Any run follows it, so that a token with none is spelled as it was
+// before there were runs, and an earlier version refuses one that it would get wrong.
+data Common {
+  store_id: u64,
+  first: Key,
+  last: Key,
+  horizon: Serial,
+  last_batch: BatchId? = none,
+  last_withdrawal: Withdrawal? = none,
+}
+
+Common is Bytes { is_saved = true }
 
 // Begins a scan of a store that holds this many observations.
 pub fn begin(
@@ -40,7 +52,12 @@ pub fn begin(
 }
 
 // Says whether the key is left to the scan, which passes it on unless it had been withdrawn.
-pub fn Cursor.wants(self, key: Key) -> Bool { @first <= key <= @last and serial_of(key) < @horizon }
+pub fn Cursor.wants(self, key: Key) -> Bool {
+  serial = serial_of(key)
+  @first <= key <= @last
+    and serial < @horizon
+    and (@only is none or (@only is some(run) and run.first <= serial < run.end))
+}
 
 // Returns what's left once every key below `next` has been passed on.
 pub fn Cursor.stopped_at(self, next: Key) -> Cursor {
@@ -72,21 +89,46 @@ pub proof fn resuming_neither_skips_nor_repeats(
 }
 
 // Returns the cursor as one word, for the user to save.
-pub fn Cursor.token(self) -> Text { codec.hex(checksummed.wrap(bytes.encode(self))) }
+pub fn Cursor.token(self) -> Text {
+  Cursor { store_id, first, last, horizon, last_batch, last_withdrawal, only } = self
+  var payload = bytes.encode(Common { store_id, first, last, horizon, last_batch, last_withdrawal })
+  if only is some(run) { payload.append(bytes.encode(run)) }
+  codec.hex(checksummed.wrap(payload))
+}
 
 pub fn from_token(token: [u8]) -> Cursor? {
   wrapped = try codec.from_hex(token)
-  bytes.try_decode<Cursor>(try checksummed.unwrap(wrapped))
+  payload = try checksummed.unwrap(wrapped)
+  var at = 0
+  Common { store_id, first, last, horizon, last_batch, last_withdrawal } =
+    try bytes.try_decode_at<Common>(payload, edit at)
+  only: Run? = if at == payload.size { none } else { try bytes.try_decode<Run>(payload[at..]) }
+  Cursor { store_id, first, last, horizon, last_batch, last_withdrawal, only }
 }
 
 pub proof fn a_token_reads_back(cursor: Cursor) { claim from_token(cursor.token()) == cursor }
 
 test "a token with a wrong digit, or that's cut short, is refused" {
   last = Withdrawal { order: 2, batch: 5, id: -3 }
-  token = begin(7, Prefix.new(keys.key_of(0xaabb_cc00_0000, 0), 24), 1000, 9, last).token()
+  whole = begin(7, Prefix.new(keys.key_of(0xaabb_cc00_0000, 0), 24), 1000, 9, last)
+  token = each(whole, Cursor { ..whole, only: Run { first: 30, end: 500 } }).token()
   at = each(0..token.size)
   var mistyped = copy token.bytes
   mistyped[at] = if mistyped[at] == '0' { '1' } else { '0' }
   expect from_token(mistyped) is none
   expect from_token(token.bytes[..at]) is none
+}
+
+test "a token reads back" (cursor: Cursor) { expect from_token(cursor.token()) == cursor }
+
+// The last version without `--batch` printed these, so never make them again.
+test "a token for all batches is spelled as it was" {
+  token = each(
+    "86fd142b1fc090929af8bbfeff3f7099394115694821e01e0100000000000202621bffffffff1fffffffffffffff"
+      + "ff1fe9261b1f9fe22808a2c51601",
+    "86fd142b1fc090929af8bbfeff3fabbce9514035c31b83d85dbb63f8c53f0e437a2c41ceed4401021e0100000000"
+      + "000204621bffffffff1fffffffffffffffff1fe9261b1f9fe22808047ab849",
+  )
+
+  expect from_token(token) is some(cursor) and cursor.only is none and cursor.token() == token
 }

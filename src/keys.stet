@@ -16,6 +16,11 @@ pub type Key = i128 where 0 <= it < 0x1_0000_0000_0000_0000_0000_0000
 pub type BitIndex = Int where 0 <= it < key_bits
 pub type PrefixLength = Int where 0 <= it <= key_bits
 
+// The serial numbers from `first` to just before `end`. Those of one batch are such a run.
+pub data Run { first: Serial, end: Serial }
+
+pub Run is Bytes { is_saved = true }
+
 pub fn key_of(address: Address, serial: Serial) -> Key {
   claim address_of(result) == address and serial_of(result) == serial
 

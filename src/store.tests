@@ -117,6 +117,16 @@ test "a scan in pieces gives what was there when it began, whatever is added bet
   expect found == expected
 }
 
+test "a cursor keeps to its run of serial numbers, wherever it stops" {
+  _ = add("s", numbered(0, 30), 68)
+  from = Cursor { ..open("s").begin(prefix(0, 0)), only: keys.Run { first: 7, end: 19 } }
+  var found = List<Observation>()
+  token = resume(from.token(), each(0..12), edit found) else panic("the scan ended early")
+
+  expect resume(token, 12 - found.size, edit found) is none
+  expect found == matching(numbered(7, 19), 0, 0)
+}
+
 test "a cursor inside a run of identical observations survives the splitting of their page" {
   same = Observation { address: 6, time: 1, signal: -40 }
   _ = add("s", List.filled(5, same), 128)

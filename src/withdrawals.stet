@@ -10,7 +10,7 @@
 // These are two trees in the same file as the observations, with a record in each for a withdrawal.
 import ./catalog { Batch, BatchNumber }
 import ./image { Image }
-import ./keys { Serial, address_of, key_of, serial_of }
+import ./keys { Run, Serial, address_of, key_of, serial_of }
 import ./page { Link, Record }
 import ./page_file { Damaged, PageFile }
 import ./tree
@@ -216,9 +216,6 @@ fn Withdrawal.record(self) -> Record {
 fn run_record(batch: Batch, order: Serial) -> Record {
   Record { key: key_of(batch.first, order), time: batch.end, signal: 0 }
 }
-
-// The serial numbers from `first` to just before `end`.
-data Run { first: Serial, end: Serial }
 
 spec fn any_has(runs: [Run], serial: Int) -> Bool {
   any run in runs { run.first <= serial < run.end }
