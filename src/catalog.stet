@@ -8,7 +8,7 @@
 import crc
 import ./batch_name { Name }
 import ./image { Image }
-import ./keys { Address, Serial }
+import ./keys { Address, Run, Serial }
 import ./observation { Observation }
 import ./page { Link, Record }
 import ./page_file { Damaged, PageFile }
@@ -53,6 +53,8 @@ pub fn Batch.new(
 }
 
 pub fn Batch.count(self) -> Int { @end - @first }
+
+pub fn Batch.run(self) -> Run { Run { first: @first, end: @end } }
 
 pub data Catalog { batches: Link? = none, names: Link? = none }
 

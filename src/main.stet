@@ -14,17 +14,23 @@ import ./store
 const byte_order_mark = "\u{feff}"
 
 // Indexes wireless signal observations by hardware address.
+// With --batch BATCH, lookup and scan print only what that batch added.
 type Command =
-  | add(store: cli.File, file: cli.File?, Naming)   // commit a batch of ADDRESS TIME SIGNAL lines
-  | withdraw(store: cli.File, batch: Text)          // leave a batch out of later scans, for good
-  | lookup(store: cli.File, address: Text, Paging)  // print one address's observations
-  | scan(store: cli.File, prefix: Text?, Paging)    // print those under aa:bb, aa:c0/10 or bits:101
-  | resume(store: cli.File, cursor: Text, Paging)   // go on from where a --limit stopped
-  | batches(store: cli.File)                        // list the batches
-  | check(store: cli.File)                          // verify every page, and print the store's size
+  | add(store: cli.File, file: cli.File?, Naming)  // commit a batch of ADDRESS TIME SIGNAL lines
+  | withdraw(store: cli.File, batch: Text)         // leave a batch out of later scans, for good
+  | lookup(store: cli.File, address: Text, Query)  // print one address's observations
+  | scan(store: cli.File, prefix: Text?, Query)    // print those under aa:bb, aa:c0/10 or bits:101
+  | resume(store: cli.File, cursor: Text, Paging)  // go on from where a --limit stopped
+  | batches(store: cli.File)                       // list the batches
+  | check(store: cli.File)                         // verify every page, and print the store's size
 
 data Naming {
   name: Text?,  // name the batch, so that adding it again stores nothing
+}
+
+data Query {
+  batch: Text?,  // print only what the batch with this number or name added
+  limit: Size?,  // stop after N observations, and print a cursor if there are more
 }
 
 data Paging {
@@ -33,6 +39,7 @@ data Paging {
 
 Command is cli.Cli
 Naming is cli.Cli { name as "--name NAME" }
+Query is cli.Cli { batch as "--batch BATCH", limit as "-n --limit N" }
 Paging is cli.Cli { limit as "-n --limit N" }
 
 type BadInput { message: LogLine }
@@ -73,8 +80,8 @@ fn run(command: Command) {
     :add(folder, file, naming) =>
       add(folder.path(), file?.path(), naming.name.map(name => read_name(name)))
     :withdraw(folder, batch) => withdraw(folder.path(), read_number_or_name(batch))
-    :lookup(folder, address, paging) => scan(folder.path(), read_address(address), paging)
-    :scan(folder, prefix, paging) => scan(folder.path(), read_prefix(prefix else "bits:"), paging)
+    :lookup(folder, address, query) => scan(folder.path(), read_address(address), query)
+    :scan(folder, prefix, query) => scan(folder.path(), read_prefix(prefix else "bits:"), query)
     :resume(folder, token, paging) => resume(folder.path(), read_cursor(token), paging)
     :batches(folder) => list_batches(folder.path())
     :check(folder) => check(folder.path())
@@ -161,19 +168,26 @@ fn read_cursor(token: Str) -> Cursor {
   cursor.from_token(token) else fail BadInput { message: "the cursor is mistyped or incomplete" }
 }
 
-fn scan(folder: Path, prefix: Prefix, paging: Paging) {
+fn scan(folder: Path, prefix: Prefix, query: Query) {
+  batch = query.batch.map(text => read_number_or_name(text))
   snapshot = store.open(folder)
-  print_scan(snapshot, snapshot.begin(prefix), paging)
+  from = if batch is some(which) {
+    snapshot.begin_in(prefix, which)
+  } else {
+    snapshot.begin(prefix)
+  }
+
+  print_scan(snapshot, from, query.limit)
 }
 
 fn resume(folder: Path, from: Cursor, paging: Paging) {
-  print_scan(store.open(folder), from, paging)
+  print_scan(store.open(folder), from, paging.limit)
 }
 
 // The cursor is the last line of the same stream, so whoever has it has had all that came before.
-fn print_scan(snapshot: store.Snapshot, from: Cursor, paging: Paging) {
+fn print_scan(snapshot: store.Snapshot, from: Cursor, limit: Size?) {
   io.with_stdout(print => {
-    rest = snapshot.scan(from, paging.limit, seen => print(notation.format_observation(seen)))
+    rest = snapshot.scan(from, limit, seen => print(notation.format_observation(seen)))
     if rest is some(next) { print("cursor {next.token()}\n") }
   })
 }

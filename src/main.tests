@@ -402,6 +402,96 @@ test "a scan keeps the withdrawals that it began with, however often it's resume
   })
 }
 
+const north = [
+  "00:1a:2b:3c:4d:5e 30 -61\n",
+  "00:1a:2b:3c:4d:5e 10 -63\n",
+  "f0:9f:c2:00:00:01 50 -70\n",
+  "f0:9f:c2:80:00:00 20 -48\n",
+]
+
+const second_radio = [
+  "00:1a:2b:3c:4d:5e 30 -61\n",
+  "00:1a:2b:3c:4d:5e 5 -90\n",
+  "00:1a:2b:3c:4d:5e 30 -61\n",
+  "f0:9f:c2:ff:00:00 40 -55\n",
+]
+
+// Runs a test's commands on a store "t" of three batches: "north", one with no name that shares a
+// line with it, and the empty "idle". The first two are listed above as a scan prints them.
+fn with_two_radios(scene: fn()) {
+  scenarios.run(main, autostart: false, () => {
+    write_file("north.txt", north[2] + north[0] + north[1] + north[3])
+    input = second_radio[0] + second_radio[3] + second_radio[1] + second_radio[2]
+    expect run_command("add t north.txt --name north") == printed("committed batch 1: 4 added\n")
+    expect run_command("add t", input) == printed("committed batch 2: 4 added\n")
+    expect run_command("add t --name idle") == printed("committed batch 3: 0 added\n")
+    scene()
+  })
+}
+
+test "a scan or a lookup of one batch prints just what that batch added" with scenarios {
+  with_two_radios(() => {
+    for batch in ["north", "1", "001"] {
+      expect run_command("scan t --batch {batch}") == printed(north.join(""))
+    }
+
+    expect run_command("scan t --batch 2") == printed(second_radio.join(""))
+    expect run_command("lookup t 001A2B3C4D5E --batch 2") == printed(second_radio[..3].join(""))
+    expect run_command("scan t f0:9f:c2:80/25 --batch 1 --limit 1") == printed(north[3])
+    expect run_command("scan t --batch idle --limit 0") == printed("")
+    expect run_command("lookup t f09fc2ff0000 --batch north --limit 0") == printed("")
+  })
+}
+
+test "its cursor keeps to the batch, whatever is added or withdrawn later" with scenarios {
+  with_two_radios(() => {
+    unstarted = stop_early("scan t --batch 2 -n 0", "")
+    lookup = stop_early("lookup t 001a2b3c4d5e --batch north -n 1", north[0])
+    expect run_command("add t north.txt").exit_code == 0
+    expect run_command("withdraw t 2").exit_code == 0
+
+    rest = stop_early("resume t {unstarted} -n 2", second_radio[..2].join(""))
+    expect run_command("resume t {rest}") == printed(second_radio[2..].join(""))
+    expect run_command("resume t {lookup} -n 1") == printed(north[1])
+    expect run_command("resume t {lookup} --batch 2").exit_code == 2
+  })
+}
+
+test "asking for a withdrawn batch doesn't bring it back" with scenarios {
+  with_two_radios(() => {
+    expect run_command("withdraw t north").exit_code == 0
+    for command in ["scan t", "scan t -n 0", "lookup t 001a2b3c4d5e"] {
+      expect run_command("{command} --batch {each("north", "1")}") == printed("")
+    }
+
+    expect run_command("scan t --batch 2") == printed(second_radio.join(""))
+  })
+}
+
+test "a scan of a batch that isn't there is refused" with scenarios {
+  with_two_radios(() => {
+    command = each("scan t", "lookup t 001a2b3c4d5e")
+    for batch in ["North", "0", "4", "{1 << 48}"] {
+      expect run_command("{command} --batch {batch}")
+        == refused(2, "there's no such batch in this store")
+    }
+
+    io.remove_tree("t")
+    expect run_command("{command} --batch 1") == refused(1, "there's no store in that folder")
+    for batch in ["", "-1", "a/b", "9".repeat(20)] {
+      expect run_command("{command} --batch={batch}")
+        == refused(2, "no batch can have that number or name")
+    }
+  })
+}
+
+test "the help gives the option" with scenarios {
+  scenarios.run(main, autostart: false, () => {
+    expect run_command(each("--help", "scan --help", "lookup --help")).stdout
+      .contains("--batch BATCH")
+  })
+}
+
 const lost_batches = refused(2, "the cursor's scan began with observations that this store lacks")
 
 // Does what `cp -r from to` does.
@@ -900,5 +990,16 @@ test "they can't be withdrawn, and their cursors outlast the withdrawal of later
     expect run_command("scan s") == printed(saved_rows(15).join(""))
     expect run_command("resume s {cursor_with_id}") == printed(saved_rows(10)[3..].join(""))
     expect run_command("check s").stdout.starts_with("batches 3\nobservations 15\n")
+  })
+}
+
+test "nor can they be scanned alone, and a later batch is scanned without them" with scenarios {
+  with_store_with_ids(() => {
+    unlisted = refused(2, "an earlier version added that batch, and didn't record its contents")
+    expect run_command("scan s --batch 2") == unlisted
+
+    expect run_command("add s", input: saved_line(0)).exit_code == 0
+    expect run_command("lookup s 000000000000 --batch 1") == unlisted
+    expect run_command("scan s --batch 3") == printed(saved_line(0))
   })
 }

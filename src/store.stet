@@ -367,6 +367,11 @@ pub fn Snapshot.begin(self, prefix: Prefix) -> Cursor {
   )
 }
 
+// The same, for just the observations that one batch added.
+pub fn Snapshot.begin_in(self, prefix: Prefix, which: NumberOrName) -> Cursor {
+  Cursor { ..@begin(prefix), only: find_batch(@head, @pages, which).run() }
+}
+
 spec fn Snapshot.is_source_of(self, begun: Cursor) -> Bool {
   begun.store_id == @head.store_id and begun.horizon <= @head.observations
 }
