@@ -49,6 +49,28 @@ test "a scan agrees with a plain list" (
   }
 }
 
+test "so does a scan of each batch, in two pieces" (
+  size: SmallPage,
+  batches: List<List<Heard>>,
+  probe: Sample,
+  bits: AddressBits,
+  limit: Limit,
+) {
+  for heard in batches { _ = add("s", batch_of(heard), size.bytes) }
+  for index, heard in batches {
+    for length in [0, bits, 48] {
+      expected = matching(batch_of(heard), probe.address(), length)
+      token = open("s").begin_in(prefix(probe.address(), length), :number(index + 1)).token()
+      var found = List<Observation>()
+      rest = resume(token, limit, edit found)
+      expect found == expected.first_items(limit) and (rest is none) == (expected.size <= limit)
+
+      if rest is some(next) { expect resume(next, none, edit found) is none }
+      expect found == expected
+    }
+  }
+}
+
 test "identical observations are all kept" {
   same = Observation { address: 1, time: 5, signal: -40 }
   _ = add("s", [same, same])
@@ -188,6 +210,7 @@ type Event =
   | withdraw(from: Copy, pick: Few)
   | restore(from: Copy, to: Copy)
   | begin(on: Copy, limit: Few)
+  | begin_in(on: Copy, pick: Few, limit: Few)
 
 // What one copy holds. Each withdrawal is a batch's number, and a time that no other has.
 data Held { batches: List<List<Observation>> = [[]], withdrawals: List<(Int, Int)> = [] }
@@ -206,7 +229,12 @@ fn Held.kept(self) -> List<Observation> {
 }
 
 // A cursor, with all that its store held when the scan began and how many it has passed on.
-data Begun { token: Text, held: Held, taken: Int }
+data Begun { token: Text, held: Held, taken: Int, batch: Int? = none }
+
+fn Begun.whole_answer(self) -> List<Observation> {
+  kept = matching(@held.kept(), 0, 0)
+  if @batch is some(number) { kept.filter(one => @held.batches[number - 1].has(one)) } else { kept }
+}
 
 // Copies of one store, with plain lists for each. No two observations are alike.
 data Family { held: List<Held>, scans: List<Begun> = [], next_time: Int = 0 }
@@ -250,6 +278,13 @@ fn Family.apply(edit self, event: Event) {
         @scans.push(Begun { token: rest.token(), held: @held[on], taken: limit })
       }
     }
+    :begin_in(on, pick, limit) => {
+      (snapshot, batch) = (open(path_of(on)), max(@held[on].batches.size - pick, 1))
+      from = snapshot.begin_in(prefix(0, 0), :number(batch))
+      if snapshot.scan(from, limit, _ => {}) is some(rest) {
+        @scans.push(Begun { token: rest.token(), held: @held[on], taken: limit, batch })
+      }
+    }
   }
 }
 
@@ -271,7 +306,7 @@ fn Family.expect_right_answers(self) {
         expect snapshot.scan(next, none, one => found.push(one)) is none
       }
 
-      expect has_all and found == matching(begun.held.kept(), 0, 0)[begun.taken..]
+      expect has_all and found == begun.whole_answer()[begun.taken..]
     }
   }
 }
@@ -303,6 +338,16 @@ test "a copy goes on with a cursor if it has all that the scan began with, and o
     }
   }
 
+  family.expect_right_answers()
+}
+
+// In the end, both copies have four observations and a batch 3, but not the same ones.
+test "a cursor for one batch gives no other's, on a copy that has gone its own way" {
+  var family = Family.new(68)
+  for event in [Event.add(0, 2), :restore(0, 1), :add(0, 0), :add(1, 2)] { family.apply(event) }
+  for event in [Event.begin_in(0, 1, 1), :begin_in(1, 0, 1), :add(0, 2)] { family.apply(event) }
+
+  expect family.scans.size == 2
   family.expect_right_answers()
 }
 
@@ -769,6 +814,24 @@ test "damage to any page in use is reported by a check, and brings back nothing 
   }
 }
 
+test "a scan of one batch meets damage with an error, and doesn't take the batch for unknown" {
+  store_with_withdrawals()
+  number = each(3, 4)
+  which = each(NumberOrName.number(number), :name("b{number}"))
+  pages = io.read("s/pages")
+  for page in pages_under(open("s").head.roots()) {
+    var damaged = copy pages, found = List<Observation>()
+    damaged[page * 68] ^= 0x04
+    io.save("s/pages", damaged)
+    _ = resume(open("s").begin_in(prefix(0, 0), which).token(), none, edit found) catch Damaged(_) {
+      expect found.is_empty() or (number == 4 and found == numbered(4, 5))
+      continue
+    }
+
+    expect found == if number == 4 { numbered(4, 5) } else { [] }
+  }
+}
+
 test "a withdrawal from a store whose pages are gone doesn't create them" {
   _ = add("s", numbered(0, 3))
   io.remove("s/pages")
@@ -796,6 +859,7 @@ type Step =
   | withdraw_number(Pick)
   | withdraw_name(Label)
   | begin
+  | begin_in(Pick)
   | resume(Limit)
   | hold_open
 
@@ -807,6 +871,10 @@ data Model { batches: List<ModelBatch>, scans: List<(Text, List<Observation>)> =
 fn Model.visible(self) -> List<Observation> {
   kept = @batches.filter(batch => not batch.is_withdrawn)
   matching(kept.flat_map(batch => copy batch.observations), 0, 0)
+}
+
+fn ModelBatch.visible(self) -> List<Observation> {
+  if @is_withdrawn { [] } else { matching(@observations, 0, 0) }
 }
 
 fn Model.expect_add(edit self, name: Name?, observations: [Observation]) {
@@ -892,6 +960,17 @@ test "names, withdrawals, listings and scans agree with plain lists" (
         model.expect_withdrawal(:name(name), model.batches.find_where(batch => batch.name == name))
       }
       :begin => model.scans.push((open("s").begin(prefix(0, 0)).token(), model.visible()))
+      :begin_in(pick) => {
+        index = pick % model.batches.size
+        batch = model.batches[index]
+        which: NumberOrName = if batch.name is some(name) {
+          :name(name)
+        } else {
+          :number(index + 1)
+        }
+
+        model.scans.push((open("s").begin_in(prefix(0, 0), which).token(), batch.visible()))
+      }
       :resume(limit) => model.expect_resumed(limit)
       :hold_open => {
         running = open("s")
