@@ -52,6 +52,7 @@ with tempfile.TemporaryDirectory() as folder:
                 "add": ["add", store],
                 "named add": ["add", store, "--name", name],
                 "retry": ["add", store, "--name", name],
+                "lookup in a batch": ["lookup", store, line[:12], "--batch", name],
                 "withdraw": ["withdraw", store, name],
                 "lookup": ["lookup", store, line[:12]],
                 "resume": ["resume", store, cursor, "-n", "5"],

@@ -59,6 +59,19 @@ pub fn Cursor.wants(self, key: Key) -> Bool {
     and (@only is none or (@only is some(run) and run.first <= serial < run.end))
 }
 
+// Returns where to go on from a key that isn't wanted, past its address's keys in other batches.
+pub fn Cursor.skip_from(self, key: Key) -> Key {
+  claim every other: Key {
+    if key <= other < result { not @wants(other) }
+  }
+
+  run = @only else return key
+  keys.key_of(
+    keys.address_of(key),
+    if serial_of(key) < run.end { run.first } else { keys.max_serial },
+  )
+}
+
 // Returns what's left once every key below `next` has been passed on.
 pub fn Cursor.stopped_at(self, next: Key) -> Cursor {
   require @wants(next)

@@ -495,6 +495,8 @@ pub fn Snapshot.scan<E>(
   }
 
   hidden = @head.withdrawals.hidden(@pages, from.last_withdrawal)
+  if from.only is some(run) and hidden.covers(run) { return none }
+
   var walk = tree.Walk.new(@head.root, from.first, from.last), emitted = 0
   while walk.next(@pages) is some(record) {
     invariant every emit_record(earlier, _) returned _ { walk.is_past(earlier.key) }
@@ -518,7 +520,11 @@ pub fn Snapshot.scan<E>(
       }
     }
 
-    if not from.wants(record.key) { continue }
+    if not from.wants(record.key) {
+      walk.skip_to(from.skip_from(record.key))
+      continue
+    }
+
     if hidden.until(keys.serial_of(record.key)) is some(end) {
       // A faulty radio may have reported this one address millions of times.
       walk.skip_to(keys.key_of(keys.address_of(record.key), end))

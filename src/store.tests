@@ -191,6 +191,33 @@ test "a lookup doesn't read through an address's withdrawn observations" {
   expect Disk.read_at.calls.size - reads_before <= 10
 }
 
+test "nor through those that other batches added, before or after the one that's asked for" {
+  flood = List.filled(2000, Observation { address: each(1, 0xffff_ffff_ffff), time: 0, signal: 0 })
+  wanted = Observation { ..flood[0], time: 1 }
+  _ = add("s", flood, 256)
+  _ = add("s", [wanted])
+  _ = add("s", flood)
+
+  snapshot = open("s")
+  from = snapshot.begin_in(prefix(wanted.address, 48), :number(2))
+  reads_before = Disk.read_at.calls.size
+  var found = List<Observation>()
+  expect snapshot.scan(from, 1, one => found.push(one)) is none and found == [wanted]
+  expect Disk.read_at.calls.size - reads_before <= 10
+}
+
+test "a scan of an empty or withdrawn batch reads no observations" {
+  _ = add("s", numbered(0, 100), 68)
+  _ = add("s", [])
+  _ = withdraw("s", :number(1))
+
+  snapshot = open("s")
+  from = snapshot.begin_in(prefix(0, 0), :number(each(1, 2)))
+  reads_before = Disk.read_at.calls.size
+  expect snapshot.scan(from, 0, _ => {}) is none
+  expect Disk.read_at.calls.size - reads_before <= 1  // That one is for the withdrawals.
+}
+
 test "a cursor is refused by another store, and by an older copy of its own" {
   _ = add("s", numbered(0, 3))
   older = open("s")

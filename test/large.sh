@@ -11,7 +11,7 @@ awk 'BEGIN {
 }' > all
 
 split -l 500000 all batch.
-for batch in batch.*; do "$PROGRAM" add store "$batch" > /dev/null & done
+for batch in batch.*; do "$PROGRAM" add store "$batch" > "receipt.$batch" & done
 wait
 
 # The four batches ran at once, so each address's observations may be in any batch's order.
@@ -30,6 +30,15 @@ sed '$d' piece > found
 "$PROGRAM" resume store "$(tail -n 1 piece | cut -d ' ' -f 2)" >> found
 grep '^80:00:00:00:00:00 ' scanned | cmp - found
 
+# Each batch comes back alone, in two pieces.
+for batch in batch.*; do
+  number=$(sed 's/committed batch \([0-9]*\):.*/\1/' "receipt.$batch")
+  "$PROGRAM" scan store --batch "$number" --limit 254321 > piece
+  sed '$d' piece > found
+  "$PROGRAM" resume store "$(tail -n 1 piece | cut -d ' ' -f 2)" >> found
+  sort -s -k1,1 "$batch" | cmp - found
+done
+
 # One batch of the largest size that README.md gives is stored to its last line.
 largest() {
   yes '80:00:00:00:00:00 1 -60' | head -n 9999999
@@ -40,6 +49,7 @@ largest 2 | "$PROGRAM" add whole --name all | grep -qx 'committed batch 1: 10000
 "$PROGRAM" check whole > summary
 grep -qx 'observations 10000000' summary
 "$PROGRAM" lookup whole 00:00:00:00:00:01 | grep -qx '00:00:00:00:00:01 2 -50'
+"$PROGRAM" scan whole --batch all | wc -l | grep -qx ' *10000000'
 
 # A retry of it is compared to its last line too.
 largest 2 | "$PROGRAM" add whole --name all | grep -qx 'already committed batch 1: 10000000 added'
