@@ -66,6 +66,14 @@ pub spec fn Catalog.has_run_of(self, image: Image, batch: Batch) -> Bool {
     and image.tree_holds(@batches, field(batch.number, 1, batch.end))
 }
 
+// Says whether the catalog's entry under this batch's number is just this batch.
+pub spec fn Catalog.has_entry(self, image: Image, batch: Batch) -> Bool {
+  every record: Record {
+    batch.is_written_with(record)
+      == (keys.address_of(record.key) == batch.number and image.tree_holds(@batches, record))
+  }
+}
+
 // Says whether the catalog gives this batch this name.
 pub spec fn Catalog.has_name(self, image: Image, number: BatchNumber, name: Name) -> Bool {
   image.tree_holds(@names, index_record(number, name)) and every index in 0..piece_count(name) {
@@ -113,6 +121,10 @@ pub fn Catalog.named(self, pages: PageFile, name: Name) -> Batch? {
   claim if succeeds and result is some(batch) { batch.name == name and @names is not none }
   claim every image: Image {
     if succeeds and pages.reads_as(image) and result is some(batch) { @has_run_of(image, batch) }
+  }
+
+  claim every image: Image {
+    if succeeds and pages.reads_as(image) and result is some(batch) { @has_entry(image, batch) }
   }
 
   if @names is none { return none }

@@ -169,6 +169,9 @@ fn read_cursor(token: Str) -> Cursor {
 }
 
 fn scan(folder: Path, prefix: Prefix, query: Query) {
+  // A scan keeps to one batch if, and only if, one was asked for.
+  claim before print_scan(_, from, _) { (from.only is none) == (query.batch is none) }
+
   batch = query.batch.map(text => read_number_or_name(text))
   snapshot = store.open(folder)
   from = if batch is some(which) {

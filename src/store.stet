@@ -17,7 +17,7 @@ import ./catalog { Batch, BatchNumber }
 import ./cursor { Cursor }
 import ./head { Head }
 import ./image { Image }
-import ./keys { Prefix, Serial }
+import ./keys { Prefix, Run, Serial }
 import ./observation { Observation }
 import ./page { Link, PageSize, Record }
 import ./page_file { Damaged, PageFile }
@@ -369,6 +369,24 @@ pub fn Snapshot.begin(self, prefix: Prefix) -> Cursor {
 
 // The same, for just the observations that one batch added.
 pub fn Snapshot.begin_in(self, prefix: Prefix, which: NumberOrName) -> Cursor {
+  // It wants all of the prefix's keys in the run of the batch that's meant, and no others.
+  claim every image: Image {
+    if succeeds and @pages.reads_as(image) {
+      last find_batch returned batch
+        and is_meant(batch, which)
+        and @head.catalog.has_entry(image, batch)
+        and result.only == Run { first: batch.first, end: batch.end }
+        and every key: keys.Key {
+          result.wants(key)
+            == (prefix.covers(key)
+              and batch.first <= keys.serial_of(key) < min(batch.end, @head.observations))
+        }
+    }
+  }
+
+  // It names this state as any cursor does, so it leaves out the batch if that's been withdrawn.
+  claim if succeeds { Cursor { ..result, only: none } == @begin(prefix) }
+
   Cursor { ..@begin(prefix), only: find_batch(@head, @pages, which).run() }
 }
 
@@ -401,6 +419,14 @@ pub fn Snapshot.scan<E>(
   claim before emit_record(record, _) {
     from.wants(record.key) and every emit_record(earlier, _) returned _ { earlier.key < record.key }
   }
+
+  // A scan of one batch passes on nothing from outside its run, and nor will the cursor for the
+  // rest.
+  claim before emit_record(record, _) {
+    if from.only is some(run) { run.first <= keys.serial_of(record.key) < run.end }
+  }
+
+  claim if succeeds and result is some(rest) { rest.only == from.only }
 
   // The cursor that it returns wants none of those, and all the rest from where it stopped.
   claim if succeeds and result is some(rest) {
@@ -692,6 +718,13 @@ fn has_readers(pages: io.File) -> Bool {
   false
 }
 
+// Says whether each stored record is numbered below the head's count, as in a new store.
+spec fn counts_all(state: Head, image: Image) -> Bool {
+  every record: Record {
+    if image.tree_holds(state.root, record) { keys.serial_of(record.key) < state.observations }
+  }
+}
+
 fn commit(
   folder: io.Folder,
   base: Head,
@@ -741,7 +774,20 @@ fn commit(
     }
   }
 
-  // So no scan that has already begun finds more or less than it would have.
+  // The entry's run has just this batch's observations, and no earlier run gains or loses any.
+  claim every image: Image {
+    if succeeds and pages.ends_as(image) and counts_all(base, image) {
+      counts_all(result, image) and every record: Record {
+        if keys.serial_of(record.key) < entry.first {
+          image.tree_holds(result.root, record) == image.tree_holds(base.root, record)
+        } else {
+          image.tree_holds(result.root, record) == records.has(record)
+        }
+      }
+    }
+  }
+
+  // No scan that has already begun finds more or less than it would have.
   claim every image: Image {
     every begun: Cursor {
       every record: Record {

@@ -141,7 +141,7 @@ test "a scan in pieces gives what was there when it began, whatever is added bet
 
 test "a cursor keeps to its run of serial numbers, wherever it stops" {
   _ = add("s", numbered(0, 30), 68)
-  from = Cursor { ..open("s").begin(prefix(0, 0)), only: keys.Run { first: 7, end: 19 } }
+  from = Cursor { ..open("s").begin(prefix(0, 0)), only: Run { first: 7, end: 19 } }
   var found = List<Observation>()
   token = resume(from.token(), each(0..12), edit found) else panic("the scan ended early")
 
