@@ -2,7 +2,7 @@
 
 A crash-safe store for wireless signal observations, indexed by 48-bit hardware address in a paged
 radix tree. It has bit-prefix scans, and cursors that a later run can resume. A batch can be named,
-so that it's safe to add again, and a wrong one can be withdrawn.
+so that it's safe to add again. It can be scanned alone, and a wrong one can be withdrawn.
 
 ## Using it
 
@@ -23,6 +23,8 @@ Build it with `stet build -o tmp/apradix`, and put that on your PATH.
     00:1a:2b:3c:4d:5e 1700000002 -63
     $ apradix scan city f0:9f:c2:80/25
     f0:9f:c2:80:00:00 1700000001 -48
+    $ apradix scan city f0:9f:c2:00 --batch north
+    f0:9f:c2:00:00:01 1700000003 -70
     $ cursor=$(apradix scan city --limit 3 | sed -n 's/^cursor //p')
     $ apradix withdraw city north
     withdrew batch 1: 4 removed
@@ -35,14 +37,19 @@ Build it with `stet build -o tmp/apradix`, and put that on your PATH.
 |-|-|
 | `add STORE [FILE] [--name NAME]` | Commits the `ADDRESS TIME SIGNAL` lines of FILE, or of standard input, as one batch. It creates the folder STORE if need be. One bad line refuses the whole batch. |
 | `withdraw STORE BATCH` | Leaves the batch with that number or name out of every lookup and scan that begins later. It can't be undone, and is safe to repeat. |
-| `lookup STORE ADDRESS` | Prints one address's observations, in the order that they were added. |
-| `scan STORE [PREFIX]` | Prints those whose addresses begin with PREFIX, in address order. A prefix is hex digits (`f0:9f:c`), the first bits of some (`f0:9f:c0/18`), or bits (`bits:10110`). |
+| `lookup STORE ADDRESS [--batch BATCH]` | Prints one address's observations, in the order that they were added. |
+| `scan STORE [PREFIX] [--batch BATCH]` | Prints those whose addresses begin with PREFIX, in address order. A prefix is hex digits (`f0:9f:c`), the first bits of some (`f0:9f:c0/18`), or bits (`bits:10110`). |
 | `resume STORE CURSOR` | Goes on with a lookup or a scan. It doesn't see what was added after that began, and still gives what was withdrawn after. |
 | `batches STORE` | Prints `NUMBER NAME COUNT EARLIEST LATEST STATE` for each batch. STATE is `kept` or `withdrawn`. A missing name, and each time of an empty batch, is `-`. |
 | `check STORE` | Verifies every page in use, and prints the counts of batches, observations and pages. It counts a withdrawn batch, but not its observations. |
 
 `lookup`, `scan` and `resume` take `--limit N`. If more than N remain, the last line is
 `cursor CURSOR`. A cursor doesn't expire, and can be used more than once.
+
+With `--batch BATCH`, a number or a name, `lookup` and `scan` print only what that batch added. The
+limit counts only those lines, and the cursor keeps to the batch, so `resume` takes no `--batch`. An
+unknown batch exits with 2. **A withdrawn batch prints nothing,** though `batches` still has its
+count.
 
 The exit code is 1 if a file can't be used, 2 for a bad argument, line, name, batch or cursor, and 3
 if the store is damaged. If `add` or `withdraw` is killed or exits with 1, its work is done whole or
@@ -57,8 +64,9 @@ withdrawn, it exits with 2.
 **Withdrawing doesn't erase.** The observations stay in the file, a cursor from before still gives
 them, and their room is never given back.
 
-Batches that earlier versions added aren't listed, and can't be withdrawn, since nothing records
-which observations were theirs. `withdraw` says so, and exits with 2.
+Batches that were added before there was a `batches` command aren't listed, and can't be withdrawn
+or scanned alone, since nothing records which observations were theirs. `withdraw` and `--batch` say
+so, and exit with 2.
 
 Every line of a batch has to end with a newline, unless it's blank. A last line without one may have
 been cut short, so it refuses the batch. A cut just after a newline can't be noticed, so compare the
@@ -74,8 +82,8 @@ restore.
 That check uses an id for each batch, which the first versions didn't save. Their stores and cursors
 still work. But if one of them added different batches to two copies, a cursor that was taken before
 any batch had an id may be accepted by the wrong copy, and give other observations. Once this
-version has run `add` on a store, all earlier ones report it as damaged. Nor can they read its
-cursors.
+version has run `add` on a store, those without `batches` report it as damaged. Nor can they read
+its cursors. A version without `--batch` refuses a cursor that keeps to one batch.
 
 An `add` or a `withdraw` that exits with 3 leaves both files as it found them, so you can still put
 the right one back. But it doesn't read every page. An old `head` whose trees are intact, as far as
@@ -100,7 +108,8 @@ A store has two files. `pages` holds the tree in 4,096-byte pages, and `head` na
   `head` atomically. There's no log to replay. The next batch reuses the old pages, unless a reader
   is open.
 - **A cursor** holds the next key, and the count of observations, the last batch's id and the last
-  withdrawal when the scan began. It names no page.
+  withdrawal when the scan began. With `--batch`, it also holds that batch's run of serial numbers.
+  It names no page.
 - **The history** has a random 64-bit id for each batch that isn't empty. The newest are in `head`,
   and the rest in a second tree in `pages`, at about 35 bytes each. `check` counts those pages too.
 - **The catalog** has each batch's name, times and run of serial numbers, and an index of the names.
@@ -118,17 +127,26 @@ small add or a withdrawal took 3 to 4 ms, and a lookup or a resume about 1 ms, w
 `slow/many_batches.py` measures. A retry takes up to as long as its add did. A scan still has to
 read past withdrawn observations, except where one address has many.
 
+With `--batch`, it reads past other batches' in the same way, at about 0.35 s for ten million. So a
+whole scan takes no longer than it would without the option. But with `--limit` it can take longer,
+since a small batch's next line may be far off, or there may be none.
+
 ## What's proved
 
 These hold for every input. Most are about a call that ends without an error, and that valid calls
 do so is only tested.
 
 - **Prefixes.** A prefix covers just the keys that begin with its bits.
-- **Scans.** A scan passes on every stored record that matches its prefix, is numbered below the
-  store's count when it began and hadn't been withdrawn by then, and no other. If it stops early,
-  that's at its limit, and its cursor covers just the matches that it hasn't passed on, of which
-  there's at least one. Whatever the file holds, the records match, come in address order and don't
-  repeat. A cursor with another store's id, or with a higher count than the store has, is refused.
+- **Scans.** A scan passes on every stored record that matches its prefix and any batch, is numbered
+  below the store's count when it began and hadn't been withdrawn by then, and no other. If it stops
+  early, that's at its limit, and its cursor covers just the matches that it hasn't passed on, of
+  which there's at least one. Whatever the file holds, the records match, come in address order and
+  don't repeat. A cursor with another store's id, or with a higher count than the store has, is
+  refused.
+- **One batch.** `--batch` takes the run of serial numbers that the catalog has for that number or
+  name. The scan passes on nothing from outside that run, and its cursor keeps to the same one. A
+  batch's run has just its own observations, and no later batch changes what's in it, so long as the
+  head's count was right. Which batches are refused, and with what message, is only tested.
 - **Restores.** A cursor names the last batch and the last withdrawal that its scan began with, and
   so does the one for the rest. A scan passes nothing on unless the store has both. A cursor whose
   store id, count, batch and withdrawal all fit isn't refused. A batch or a withdrawal drops none
@@ -185,8 +203,8 @@ do so is only tested.
   never trips it, and where pages split, is only tested.
 - Each read of a batch's entry checks that it's just what that batch would be written as, and each
   scan checks that no withdrawn runs overlap. The proofs rely on both.
-- Names, retries, withdrawals, listings and scans are compared with plain lists, with cursors and
-  open readers from before and after each withdrawal.
+- Names, retries, withdrawals, listings and scans, of all batches or of one, are compared with plain
+  lists, with cursors and open readers from before and after each withdrawal.
 - A page's checksum is checked on every read. The head and each cursor have a checksum too. Tests
   damage each byte of a store, and build bad trees and heads whose checksums are good.
 - That `add` meets all the damage in its way before it changes anything, and that it doesn't create
@@ -203,5 +221,5 @@ do so is only tested.
 - Copies of a store are added to, withdrawn from and restored at random, and each cursor is tried on
   each copy.
 - A batch is cut short at each of its bytes, and no part of a line is stored.
-- Two stores (in `src/golden/`) and three cursors that earlier versions saved still read. Never make
-  them again to get a test to pass.
+- Two stores (in `src/golden/`) and three cursors that earlier versions saved still read, and two
+  more cursors are still spelled as they were. Never make them again to get a test to pass.
