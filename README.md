@@ -133,69 +133,60 @@ since a small batch's next line may be far off, or there may be none.
 
 ## What's proved
 
-These hold for every input. Most are about a call that ends without an error, and that valid calls
-do so is only tested.
+These hold of the engine for every input, within the limits that follow them. A *writer* is `add` or
+`withdraw`.
 
-- **Prefixes.** A prefix covers just the keys that begin with its bits.
-- **Scans.** A scan passes on every stored record that matches its prefix and any batch, is numbered
-  below the store's count when it began and hadn't been withdrawn by then, and no other. If it stops
-  early, that's at its limit, and its cursor covers just the matches that it hasn't passed on, of
-  which there's at least one. Whatever the file holds, the records match, come in address order and
-  don't repeat. A cursor with another store's id, or with a higher count than the store has, is
-  refused.
-- **One batch.** `--batch` takes the run of serial numbers that the catalog has for that number or
-  name. The scan passes on nothing from outside that run, and its cursor keeps to the same one. A
-  batch's run has just its own observations, and no later batch changes what's in it, so long as the
-  head's count was right. Which batches are refused, and with what message, is only tested.
-- **Restores.** A cursor names the last batch and the last withdrawal that its scan began with, and
-  so does the one for the rest. A scan passes nothing on unless the store has both. A cursor whose
-  store id, count, batch and withdrawal all fit isn't refused. A batch or a withdrawal drops none
-  that came before, and adds only itself.
-- **Batches.** After a batch, the tree holds all that it did before, and each observation of the
-  batch, and nothing else. They take the next serial numbers, in the order that they came, and the
-  head's count rises to match. So a batch changes nothing that an earlier cursor covers.
-- **Names.** A named batch is committed only if no batch in the head that it builds on has that
-  name. The head that commits it takes the name, and no later batch or withdrawal frees one. An
-  `add` that's refused for its name, or is a repeat, writes, cuts and saves nothing. It's a repeat
-  only if that batch is kept and has just those observations in that order, and both files and their
-  folder are synced first.
-- **Withdrawals.** A batch is cataloged with the run of serial numbers that its observations took.
-  `withdraw` takes the run of the batch with that number or name. A scan that begins later leaves
-  out all of that run, and nothing else that it wouldn't have. A cursor that the store took before
-  is still taken, and leaves out just what it did. A batch changes no withdrawal. A `withdraw` is a
-  repeat only if its batch was withdrawn, and then it syncs as above and changes nothing.
-- **Pages in use.** The walk for free pages finds just those that the committed trees don't use. A
-  batch or a withdrawal writes over no committed page, even if it's stopped partway, and writes no
-  page twice. What a tree holds depends on no other page.
-- **Recovery.** A writer, which is `add` or `withdraw`, first cuts off only pages that the head
-  doesn't count, and saves the head just as it found it. Its own head counts every earlier page, and
-  each that it wrote.
-- **Damage.** A writer that reports damage has written no page, cut nothing off and saved no head.
-  Damage that it meets only after that is reported as a file that has changed, with exit code 1.
-- **Hard links.** A writer writes, cuts and saves nothing if, once it has the writers' lock, it
-  finds that `pages` has a second hard link.
-- **Order.** A writer builds on the head that it read after taking the writers' lock. The head is
-  replaced only after the new pages are synced, and its work is reported only after that. Pages are
-  freed only after a test of the readers' lock has found no reader.
+- **Prefixes.** A prefix matches just the addresses that begin with its bits.
+- **Scans.** A scan gives every matching observation that was stored, and not withdrawn, when it
+  began, and no other. Whatever the file holds, they match, come in address order and don't repeat.
+- **Cursors.** A scan stops early only at its limit, and only if there's more. Its cursor covers
+  just the observations that it hasn't given. No later batch or withdrawal changes which those are,
+  or makes the store refuse the cursor.
+- **One batch.** With `--batch`, a scan and its cursors keep to the serial numbers that the catalog
+  has for that batch. A batch is cataloged with just its own observations' numbers, and no later
+  batch uses them.
+- **Restores.** A cursor gives nothing unless it has this store's id, and the store has the last
+  batch and the last withdrawal that the scan began with, and at least as many observations. If all
+  that fits, it isn't refused.
+- **Batches.** After an `add` commits, the store holds all that it did before, and each observation
+  of the batch, and nothing else. The new ones are numbered in the order that they came.
+- **Names.** A batch commits under a name only if no batch has that name, which is then taken for
+  good. An `add` with a taken name changes nothing. It counts as already committed only if that
+  batch is kept and has the same observations in the same order.
+- **Withdrawals.** A withdrawal takes all of the batch that was asked for, and nothing else, out of
+  every scan that begins later. Adding a batch undoes no withdrawal. A `withdraw` counts as already
+  done only if that batch was withdrawn, and then it changes nothing.
+- **Pages in use.** A writer never writes over a page that the last commit uses, even if it's
+  stopped partway, and what's stored depends on no other page. It takes old pages as free only after
+  a test of the readers' lock has found no reader.
+- **Recovery.** Clearing up after an unfinished run cuts off no committed page, and changes nothing
+  that the head says. A new head counts every page that there was or that its writer wrote.
+- **Order.** A writer builds on the head that it read after taking the writers' lock. It syncs its
+  new pages, then replaces the head, and only then reports success. One that finds its work already
+  done syncs both files and their folder before it says so.
+- **Damage and hard links.** A writer that reports damage, or finds that `pages` has a second hard
+  link when its turn comes, has written no page, cut nothing off and saved no head.
 - **Formats.** A page, a head and a cursor each read back as they were written.
 
 ### Where the proofs stop
 
-- **Each is about one call.** Those about a tree take the file to be one string of bytes that agrees
-  with that call's reads and writes, and `src/image.stet` says what such bytes hold. That the next
-  run finds those bytes, and that no other run changes a reader's pages, rests on the disk, the
-  syncs and the locks, and is only tested.
-- **"Stored" means reachable from the head,** by links whose prefixes cover the record's key. It's
-  proved that a batch stores its records so. That damage to them is noticed rests on the checksums.
-- **An id stands for its batch and all those before it.** That two copies don't give different
-  batches one id rests on chance, and the same goes for withdrawals. That ids are random, and so
-  that a copy which lacks an observation or a withdrawal refuses the cursor, is only tested.
-- **Withdrawals are taken to be in order:** the head's last one is stored, and none after it. It's
-  proved that a new store is so, and that each withdrawal keeps it so.
-- **The head's count is believed.** If someone writes a wrong one with a good checksum, `check`
-  reports it, but a scan may leave records out, and `add` may stop with exit code 101.
-- **They begin and end at the engine.** Reading lines, addresses, prefixes and names, and turning a
-  record into a printed line, are only tested. So are `batches` and `check`.
+- **That a valid command succeeds is only tested.** Most of the rules say what's true if it does.
+  Which batches `--batch` and `withdraw` refuse is only tested too.
+- **The command around the engine is only tested.** That covers reading lines and arguments, handing
+  them to the engine, and printing its answers. It also covers all messages and exit codes, the
+  number and count that a writer prints, and all of `batches` and `check`.
+- **Each proof is about one run.** It takes the file to agree with that run's reads and writes
+  (`src/image.stet`). That a batch survives a kill or a power loss, and that runs at the same time
+  don't harm each other, also rests on the disk, the syncs and the locks, and is only tested.
+- **That damage is noticed is only tested.** It rests on the checksums. To the proofs, "stored"
+  means that the head leads to it, so they say nothing of what a wrong head has lost.
+- **That a copy which has gone its own way refuses a cursor is only tested.** The proofs know a
+  batch or a withdrawal by its id, and that two copies never pick the same id rests on chance. The
+  first versions' batches have no ids, so for those only the count of observations is compared.
+- **The head is believed** about its count of observations and which withdrawal was last. It's
+  proved that a writer keeps both right if they were. If someone writes a wrong count with a good
+  checksum, `check` reports it, but a scan may leave observations out, and `add` may stop with exit
+  code 101.
 
 ## What's only tested, or checked as it runs
 
@@ -210,6 +201,8 @@ do so is only tested.
 - That `add` meets all the damage in its way before it changes anything, and that it doesn't create
   a missing `pages`, is tested on generated stores with each page damaged in turn or a file gone.
   `withdraw` and a named `add` are tested so on one store.
+- If a page goes bad after `add` has begun to write, it says that the file has changed, and exits
+  with 1. That's tested at each file operation.
 - Inserting, splitting and scanning, whole or in pieces with batches between them, are compared
   with a plain list, on pages of as few as two entries and at both ends of the address range.
 - Batches and withdrawals are all or nothing, and a retry finishes them just once, under a simulated
