@@ -51,3 +51,47 @@ These limits are in README.md, and are still as it says. Earlier tickets accepte
   gave `:09` in place of `:07`, and exited with 0.
 - One stalled scan let 100 batches of 1,000 take a store from 65 MB to 495 MB.
 - With a head forged to count 30 of 37 observations, `scan` printed 30, and only `check` complained.
+
+## 2027-01-06, of commit d81ee9a
+
+**No bug was found.** The code is the same as above, so this review looked where that one didn't.
+Its gaps still stand.
+
+### What was tried, on the built program
+
+- 5,334 runs of `add`, `withdraw`, `scan`, `resume`, `batches` and `check`, with an error or a kill
+  injected at each real system call on a file. Each write was whole or absent, and a retry finished
+  it once and left no stray file. No failed sync was reported as success. The only panics came from
+  making the system refuse random bytes.
+- Input from a terminal, a hung-up terminal, a reset socket and a non-blocking pipe. Non-blocking
+  output, low limits on file size and open files, a disk without locks, and kept file modes.
+- 6,000 mistyped lines and 6,000 mistyped prefixes, compared with a separate parser. UTF-16, joined
+  files, other line endings, and options that are repeated, empty or out of place.
+- Four stores of 20,000 batches each, about half of them withdrawn, compared with a plain list.
+  Their cursors were resumed a few lines at a time as the stores grew.
+- 300 writers queued behind one lock, and 300 races of nine commands on a store that didn't exist.
+- All 256 orders in which this version and three earlier ones can add four batches to one store.
+- A store of 100 million observations. A lookup took 2 ms, a small add 40 ms and a scan 26 s.
+
+### For the owner to decide
+
+Each of these was seen.
+
+1. **A restore during an `add` can damage the store.** `cp backup/head backup/pages city/`, timed to
+   meet an `add`, left a damaged store in 120 of 300 tries. In 76 of those, `add` printed
+   `committed`. With `flock city` before the `cp`, none of 300 was damaged. README.md asks for the
+   lock only when backing up. Should it ask for it when restoring too?
+2. **A repeated option drops its first value, with no warning.** `scan s --batch south --batch
+   north` prints only north's lines and exits with 0, so someone who's comparing two radios could
+   take it for both. `add --name d --name e` takes only `e`. Should a repeat be refused?
+3. **One bad page hides the good ones after it.** With a bit flipped in the first page of a store of
+   100,000, `scan` printed nothing and exited with 3, as NOTES.md allows. `scan bits:1` still gave
+   50,022 lines. But `scan` and `check` name only "page 0", so rescuing the rest means guessing
+   prefixes. Should the message say which addresses are lost?
+4. **A writer that waits long advises ending the lock's holder.** Behind a lock that was held for
+   65 s, each `add` printed "waiting for the lock on STORE: end the run that has it", and some
+   advice about WASI, and then committed. The holder could be a healthy backup. Should it just say
+   that it's waiting?
+5. **A batch can take more memory than README.md's "up to about 80 bytes an observation".** Adding
+   ten million of one address to a store of two took 1,141 MB, where random addresses took 821 MB.
+   Should it say 120?
