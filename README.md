@@ -72,19 +72,6 @@ Every line of a batch has to end with a newline, unless it's blank. A last line 
 been cut short, so it refuses the batch. A cut just after a newline can't be noticed, so compare the
 count that `add` prints with the one that you expect.
 
-To back up a store that's in use, hold the writers' lock, as in `flock city cp -r city backup`.
-Restore both of its files together. A copy that has all the batches and withdrawals that a scan
-began with takes its cursors, whatever came later. One that lacks any of those observations or
-withdrawals refuses them with exit code 2, even if they were added or withdrawn again. A backup has
-only the names and withdrawals from before it was made, so repeat any later withdrawal after a
-restore.
-
-That check uses an id for each batch, which the first versions didn't save. Their stores and cursors
-still work. But if one of them added different batches to two copies, a cursor that was taken before
-any batch had an id may be accepted by the wrong copy, and give other observations. Once this
-version has run `add` on a store, those without `batches` report it as damaged. Nor can they read
-its cursors. A version without `--batch` refuses a cursor that keeps to one batch.
-
 An `add` or a `withdraw` that exits with 3 leaves both files as it found them, so you can still put
 the right one back. But it doesn't read every page. An old `head` whose trees are intact, as far as
 it needs them, can't be told from a killed batch. So it goes ahead, and the later batches and
@@ -97,6 +84,29 @@ real copy.
 While a reader is open, no page is reused, so each batch makes the file grow. With one stalled scan,
 100 batches of 1,000 took a store from 65 MB to 494 MB. Later batches reuse that room, but it's
 never given back.
+
+## Backing up
+
+To back up a store that's in use, hold the writers' lock:
+
+    flock city cp -r city backup
+
+## Restoring
+
+Restore both of its files together.
+
+A backup has only the names and withdrawals from before it was made, so repeat any later withdrawal
+after a restore.
+
+A copy that has all the batches and withdrawals that a scan began with takes its cursors, whatever
+came later. One that lacks any of those observations or withdrawals refuses them with exit code 2,
+even if they were added or withdrawn again.
+
+That check uses an id for each batch, which the first versions didn't save. Their stores and cursors
+still work. But if one of them added different batches to two copies, a cursor that was taken before
+any batch had an id may be accepted by the wrong copy, and give other observations. Once this
+version has run `add` on a store, those without `batches` report it as damaged. Nor can they read
+its cursors. A version without `--batch` refuses a cursor that keeps to one batch.
 
 ## How it works
 

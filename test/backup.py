@@ -1,0 +1,73 @@
+#!/usr/bin/env python3
+"""Follows README.md's instructions for backups, with the commands just as it shows them."""
+import os
+import subprocess
+from pathlib import Path
+
+PROGRAM = os.environ["PROGRAM"]
+README = (Path(__file__).resolve().parent.parent / "README.md").read_text()
+
+
+def section(title):
+    return README.split(f"\n## {title}\n")[1].split("\n## ")[0]
+
+
+def start(*args):
+    return subprocess.Popen(args, stdout=subprocess.PIPE, stderr=subprocess.PIPE, text=True)
+
+
+def start_shown(title):
+    command = "\n".join(line for line in section(title).splitlines() if line.startswith("    "))
+    assert command, f"README.md shows no command under {title}"
+    return start("sh", "-c", command)
+
+
+def back_up():
+    return start_shown("Backing up")
+
+
+def succeeds(process):
+    output, error = process.communicate()
+    assert process.returncode == 0, (process.args, error)
+    return output
+
+
+def fails(process):
+    _, error = process.communicate()
+    assert process.returncode != 0 and error, f"{process.args} reported no failure"
+    return error
+
+
+def run(*args):
+    return succeeds(start(PROGRAM, *args))
+
+
+def survey(number, count=3):
+    """Writes a file of observations that have this number as their time, and returns its name."""
+    addresses = ((index * 0x9E3779B97F4B + number) % 2**48 for index in range(count))
+    path = Path(f"survey-{number}")
+    path.write_text("".join(f"{address:012x} {number} -50\n" for address in addresses))
+    return path.name
+
+
+def files():
+    return {path: path.is_file() and path.read_bytes() for path in Path().rglob("*")}
+
+
+def test_a_second_backup_is_refused():
+    run("add", "city", survey(1))
+    succeeds(back_up())
+    run("add", "city", survey(2))
+    before = files()
+    assert "exists" in fails(back_up())
+    assert files() == before
+
+
+top = Path.cwd()
+(top / "apradix").symlink_to(PROGRAM)
+os.environ.update(PATH=f"{top}:{os.environ['PATH']}", LC_ALL="C")
+for name, test in list(globals().items()):
+    if name.startswith("test_"):
+        (top / name).mkdir()
+        os.chdir(top / name)
+        test()
