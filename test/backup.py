@@ -1,11 +1,15 @@
 #!/usr/bin/env python3
 """Follows README.md's instructions for backups, with the commands just as it shows them."""
 import os
+import random
+import shutil
 import subprocess
+import time
 from pathlib import Path
 
 PROGRAM = os.environ["PROGRAM"]
 README = (Path(__file__).resolve().parent.parent / "README.md").read_text()
+rng = random.Random(1)
 
 
 def section(title):
@@ -54,6 +58,11 @@ def files():
     return {path: path.is_file() and path.read_bytes() for path in Path().rglob("*")}
 
 
+def contents(store):
+    run("check", store)
+    return run("batches", store), run("scan", store)
+
+
 def test_a_second_backup_is_refused():
     run("add", "city", survey(1))
     succeeds(back_up())
@@ -61,6 +70,53 @@ def test_a_second_backup_is_refused():
     before = files()
     assert "exists" in fails(back_up())
     assert files() == before
+
+
+def test_a_backup_changes_nothing_that_has_its_name():
+    run("add", "city", survey(1))
+    for setup in [
+        "mkdir backup",
+        "mkdir backup && echo mine > backup/head",
+        "echo mine > backup",
+        "mkdir elsewhere && ln -s elsewhere backup",
+        "ln -s nowhere backup",
+        "ln -s city backup",
+    ]:
+        succeeds(start("sh", "-c", f"rm -rf backup && {setup}"))
+        before = files()
+        assert "exists" in fails(back_up()), setup
+        assert files() == before, setup
+
+
+def test_a_backup_of_a_missing_or_damaged_store_fails():
+    fails(back_up())
+    assert files() == {}
+
+    run("add", "city", survey(1))
+    os.truncate("city/pages", 100)
+    assert "damaged" in fails(back_up())
+
+
+def test_a_backup_through_a_link_is_a_real_copy():
+    run("add", "elsewhere", survey(1))
+    os.symlink("elsewhere", "city")
+    saved = contents("city")
+    succeeds(back_up())
+    run("add", "city", survey(2))
+    assert contents("backup") == saved
+
+
+def test_a_backup_beside_a_writer_has_all_of_its_work_or_none():
+    run("add", "city", survey(1, 20_000))
+    for number in range(2, 12):
+        for args in [("add", "city", survey(number, 2000)), ("withdraw", "city", str(number))]:
+            before = contents("city")
+            writer = start(PROGRAM, *args)
+            time.sleep(rng.random() * 0.005)
+            succeeds(back_up())
+            succeeds(writer)
+            assert contents("backup") in (before, contents("city"))
+            shutil.rmtree("backup")
 
 
 top = Path.cwd()
