@@ -32,6 +32,8 @@
 13. A withdrawal changes no scan that had already begun.
 14. When I ask for one batch, I never get an observation that another batch added, even on resuming.
 15. Without `--batch`, every answer is as it was before that option, cursors included, and as fast.
+16. Backing up and restoring by README.md's commands, as shown, gives me a sound store with all that
+    it had at the backup, whatever writers are running.
 
 ## Other rules
 

@@ -87,9 +87,15 @@ never given back.
 
 ## Backing up
 
-To back up a store that's in use, hold the writers' lock:
+This copies the store `city` to a new folder `backup`, and checks the copy:
 
-    flock city cp -r city backup
+    flock city/ sh -c 'mkdir backup && cp -a city/. backup' &&
+      sync backup/pages backup/head backup backup/.. && apradix check backup
+
+The store can be in use. The command holds the writers' lock as it copies, so the backup has every
+batch and withdrawal up to then. If `backup` already exists, it fails, says so, and leaves that
+folder as it was, so give each backup a new name. If it fails otherwise, or is stopped, remove any
+folder that it made.
 
 ## Restoring
 
