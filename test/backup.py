@@ -1,5 +1,6 @@
 #!/usr/bin/env python3
 """Follows README.md's instructions for backups, with the commands just as it shows them."""
+import fcntl
 import os
 import random
 import shutil
@@ -28,6 +29,10 @@ def start_shown(title):
 
 def back_up():
     return start_shown("Backing up")
+
+
+def restore():
+    return start_shown("Restoring")
 
 
 def succeeds(process):
@@ -117,6 +122,31 @@ def test_a_backup_beside_a_writer_has_all_of_its_work_or_none():
             succeeds(writer)
             assert contents("backup") in (before, contents("city"))
             shutil.rmtree("backup")
+
+
+def backed_up_and_changed():
+    """Makes a store that has moved on since its backup, and returns what it had then."""
+    run("add", "city", survey(1, 20_000), "--name", "north")
+    run("add", "city", survey(2))
+    run("withdraw", "city", "2")
+    saved = contents("city")
+    succeeds(back_up())
+    run("add", "city", survey(3, 20_000))
+    return saved
+
+
+def test_a_restore_waits_for_the_writer_whose_turn_it_is():
+    saved = backed_up_and_changed()
+    before = files()
+    turn = os.open("city", os.O_RDONLY)
+    fcntl.flock(turn, fcntl.LOCK_EX)
+    restoring = restore()
+    time.sleep(1)
+    assert restoring.poll() is None and files() == before, "it didn't wait"
+
+    os.close(turn)
+    succeeds(restoring)
+    assert contents("city") == saved
 
 
 top = Path.cwd()
