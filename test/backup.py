@@ -149,6 +149,66 @@ def test_a_restore_waits_for_the_writer_whose_turn_it_is():
     assert contents("city") == saved
 
 
+def test_a_writer_comes_wholly_before_a_restore_or_wholly_after():
+    saved = backed_up_and_changed()
+    for verb, operand in [("add", survey(4, 20_000)), ("withdraw", "north")]:
+        shutil.copytree("backup", verb)
+        report_if_after = run(verb, verb, operand)
+        if_after = contents(verb)
+        for _ in range(30):
+            # An add that comes first then gets another number, so its report tells the order.
+            succeeds(restore())
+            run("add", "city", survey(5, 2000))
+
+            delay = rng.random() ** 2 * 0.02
+            if rng.random() < 0.5:
+                restoring = restore()
+                time.sleep(delay)
+                writer = start(PROGRAM, verb, "city", operand)
+            else:
+                writer = start(PROGRAM, verb, "city", operand)
+                time.sleep(delay)
+                restoring = restore()
+
+            succeeds(restoring)
+            report, found = succeeds(writer), contents("city")
+            if verb == "add":
+                assert found == (if_after if report == report_if_after else saved), report
+            else:
+                assert found in (saved, if_after) and report == report_if_after, report
+
+
+def test_a_restore_mends_a_store_in_any_state():
+    saved = backed_up_and_changed()
+    for harm in ["rm city/head", "rm city/pages", "echo junk | tee city/*", "rm -r city"]:
+        succeeds(start("sh", "-c", harm))
+        succeeds(restore())
+        assert contents("city") == saved, harm
+        assert run("add", "city", survey(4)) == "committed batch 3: 3 added\n"
+        assert contents("backup") == saved, harm
+
+
+def test_a_bad_backup_is_not_restored():
+    backed_up_and_changed()
+    for harm in ["truncate -s 5000 backup/pages", "rm backup/head", "rm -r backup"]:
+        succeeds(start("sh", "-c", harm))
+        before = files()
+        fails(restore())
+        assert files() == before, harm
+
+
+def test_a_restore_spares_a_running_scan_and_a_copy_by_links():
+    saved = backed_up_and_changed()
+    later = contents("city")
+    succeeds(start("cp", "-al", "city", "twin"))
+    with start(PROGRAM, "scan", "city") as scan:
+        first_line = scan.stdout.readline()  # The rest overfills the pipe, so the scan stalls.
+        succeeds(restore())
+        assert first_line + scan.stdout.read() == later[1] and scan.wait() == 0
+
+    assert contents("city") == saved and contents("twin") == later
+
+
 top = Path.cwd()
 (top / "apradix").symlink_to(PROGRAM)
 os.environ.update(PATH=f"{top}:{os.environ['PATH']}", LC_ALL="C")
