@@ -99,7 +99,17 @@ folder that it made.
 
 ## Restoring
 
-Restore both of its files together.
+This checks `backup`, and only if it's sound, puts the store `city` back as it was then:
+
+    apradix check backup && mkdir -p city &&
+      flock city/ cp -a --remove-destination backup/pages backup/head city/ &&
+      sync city/pages city/head city city/..
+
+It holds the writers' lock too. So an `add` or a `withdraw` at the same time comes either wholly
+before the restore, and is undone by it even though it reported success, or wholly after. A scan
+that's already running isn't affected. A reader that starts during the copy may report a damaged or
+missing store, so run it again. If the restore fails or is stopped as it copies, run it again before
+you use the store.
 
 A backup has only the names and withdrawals from before it was made, so repeat any later withdrawal
 after a restore.
