@@ -209,6 +209,28 @@ def test_a_restore_spares_a_running_scan_and_a_copy_by_links():
     assert contents("city") == saved and contents("twin") == later
 
 
+def test_the_rule_for_repeating_withdrawals_spares_a_later_survey():
+    words = " ".join(section("Restoring").split())
+    assert "repeat a withdrawal only for a batch that `batches` lists in the backup itself" in words
+    assert "numbers and names of later batches can be given out again" in words
+
+    run("add", "city", survey(1), "--name", "north")
+    succeeds(back_up())
+    run("add", "city", survey(2), "--name", "south")
+    withdrawn = ["1", "north", "2", "south"]
+    for batch in withdrawn:
+        run("withdraw", "city", batch)
+
+    succeeds(restore())
+    assert run("add", "city", survey(3), "--name", "south") == "committed batch 2: 3 added\n"
+    listed = [word for line in run("batches", "backup").splitlines() for word in line.split()[:2]]
+    for batch in withdrawn:
+        if batch in listed:
+            run("withdraw", "city", batch)
+
+    assert run("batches", "city") == "1 north 3 1 1 withdrawn\n2 south 3 3 3 kept\n"
+
+
 top = Path.cwd()
 (top / "apradix").symlink_to(PROGRAM)
 os.environ.update(PATH=f"{top}:{os.environ['PATH']}", LC_ALL="C")
