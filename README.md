@@ -111,8 +111,9 @@ that's already running isn't affected. A reader that starts during the copy may 
 missing store, so run it again. If the restore fails or is stopped as it copies, run it again before
 you use the store.
 
-A backup has only the names and withdrawals from before it was made, so repeat any later withdrawal
-after a restore.
+A restore undoes every withdrawal since the backup. Afterward, **repeat a withdrawal only for a
+batch that `batches` lists in the backup itself,** as in `apradix batches backup`. The numbers and
+names of later batches can be given out again, so one of those may now mean a good survey.
 
 A copy that has all the batches and withdrawals that a scan began with takes its cursors, whatever
 came later. One that lacks any of those observations or withdrawals refuses them with exit code 2,
