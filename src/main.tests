@@ -485,6 +485,19 @@ test "a scan of a batch that isn't there is refused" with scenarios {
   })
 }
 
+fn given_twice(option: Str) -> CommandResult { refused(2, "{option} was given twice (see --help)") }
+
+test "a repeated option is refused, and takes no name" with scenarios {
+  scenarios.run(main, autostart: false, files: [("north.txt", north[2] + north[0])], () => {
+    expect run_command("add u north.txt --name north") == printed("committed batch 1: 2 added\n")
+    expect run_command("add u north.txt --name east --name south") == given_twice("--name")
+    expect run_command("add u --name south", input: "00:1a:2b:3c:4d:5e 40 -55\n")
+      == printed("committed batch 2: 1 added\n")
+    expect run_command("scan u --batch south --batch north") == given_twice("--batch")
+    expect run_command("lookup u 00:1a:2b:3c:4d:5e -n 5 --limit 5") == given_twice("--limit")
+  })
+}
+
 test "the help gives the option" with scenarios {
   scenarios.run(main, autostart: false, () => {
     expect run_command(each("--help", "scan --help", "lookup --help")).stdout
