@@ -498,6 +498,38 @@ test "a repeated option is refused, and takes no name" with scenarios {
   })
 }
 
+fn spellings(option: Str, value: Str) -> List<Text> {
+  long: List<Text> = ["{option} {value}", "{option}={value}"]
+  if option == "--limit" { long + ["-n {value}", "-n{value}"] } else { long }
+}
+
+test "so is each command's, repeated with any value, spelling or position" with scenarios {
+  set_time_limit(120s)
+  with_two_radios(() => {
+    token = stop_early("scan t -n 0", "")
+    (verb, operands, option, one, other) = each(
+      ("add", "t north.txt", "--name", "east", "west"),
+      ("add", "new north.txt", "--name", "east", "west"),
+      ("scan", "t -n 1", "--batch", "north", "2"),
+      ("scan", "t --batch 1", "--limit", "5", "0"),
+      ("lookup", "t 001a2b3c4d5e", "--batch", "north", "2"),
+      ("lookup", "t 001a2b3c4d5e", "--limit", "5", "0"),
+      ("resume", "t CURSOR", "--limit", "5", "0"),
+    )
+
+    (files, rest) = (files_of("t"), operands.replace("CURSOR", token))
+    for first in spellings(option, one) {
+      for second in spellings(option, one) + spellings(option, other) {
+        expect run_command("{verb} {rest} {first} {second}") == given_twice(option)
+        expect run_command("{verb} {first} {rest} {second}") == given_twice(option)
+      }
+    }
+
+    expect files_of("t") == files and not io.exists("new")
+    for once in spellings(option, one) { expect run_command("{verb} {rest} {once}").exit_code == 0 }
+  })
+}
+
 test "the help gives the option" with scenarios {
   scenarios.run(main, autostart: false, () => {
     expect run_command(each("--help", "scan --help", "lookup --help")).stdout
