@@ -34,6 +34,7 @@
 15. Without `--batch`, every answer is as it was before that option, cursors included, and as fast.
 16. Backing up and restoring by README.md's commands, as shown, gives me a sound store with all that
     it had at the backup, whatever writers are running.
+17. No option that I give is silently dropped.
 
 ## Other rules
 
@@ -53,6 +54,8 @@
   even if they have names. One that lacks only the withdrawal of an empty batch refuses it.
 - A cursor from a scan of one batch is taken or refused by a copy as any other is. So the copy needs
   all that the store had when the scan began, and not just that batch.
+- A command refuses an option that it doesn't take as unknown, and names it as it was typed, even if
+  it's repeated.
 - A bad name is refused before the batch is read. A BATCH that's neither a number nor a name is
   refused before the store is opened. A batch's number may have leading zeros.
 - An `add` with a taken name, and a `withdraw` that's repeated or refused, change neither file. They

@@ -51,6 +51,9 @@ limit counts only those lines, and the cursor keeps to the batch, so `resume` ta
 unknown batch exits with 2. **A withdrawn batch prints nothing,** though `batches` still has its
 count.
 
+`--batch`, `--name` and `--limit` (or `-n`) can each be given only once. A repeat, even with the
+same value, exits with 2 and does nothing.
+
 The exit code is 1 if a file can't be used, 2 for a bad argument, line, name, batch or cursor, and 3
 if the store is damaged. If `add` or `withdraw` is killed or exits with 1, its work is done whole or
 not at all. Run it again, unless it was an `add` with no name, which could then be stored twice.

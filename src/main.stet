@@ -51,7 +51,7 @@ claim never uses io.File.read_exact except [page_file.PageFile.read]
 claim never uses io.File.write_at except [page_file.PageFile.write]
 
 fn main() -> u8 {
-  command = cli.read<Command>("apradix") catch e { return cli.report(e) }
+  command = cli.read<Command>("apradix", reject_repeats: true) catch e { return cli.report(e) }
   run(command) catch failure {
     return match failure {
       io.Error(e) => io.report(1, "apradix: {e}")
