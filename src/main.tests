@@ -457,14 +457,20 @@ test "its cursor keeps to the batch, whatever is added or withdrawn later" with 
   })
 }
 
-test "asking for a withdrawn batch doesn't bring it back" with scenarios {
+test "a scan or a lookup of a withdrawn batch is refused" with scenarios {
   with_two_radios(() => {
-    expect run_command("withdraw t north").exit_code == 0
-    for command in ["scan t", "scan t -n 0", "lookup t 001a2b3c4d5e"] {
-      expect run_command("{command} --batch {each("north", "1")}") == printed("")
+    for batch in ["north", "idle"] { expect run_command("withdraw t {batch}").exit_code == 0 }
+    for command in ["scan t", "scan t ff", "lookup t 001a2b3c4d5e", "lookup t ff:ff:ff:ff:ff:ff"] {
+      for batch in ["north", "1", "idle", "3"] {
+        for limit in ["", "--limit 0"] {
+          expect run_command("{command} --batch {batch} {limit}")
+            == refused(2, "that batch was withdrawn")
+        }
+      }
     }
 
     expect run_command("scan t --batch 2") == printed(second_radio.join(""))
+    expect run_command("scan t ff --batch 2") == printed("")
   })
 }
 
