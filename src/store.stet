@@ -44,6 +44,7 @@ pub data NameWithdrawn { batch: BatchNumber }
 pub table WrongBatch | message: LogLine {
   unknown            | "there's no such batch in this store"
   unlisted           | "an earlier version added that batch, and didn't record its contents"
+  withdrawn          | "that batch was withdrawn"
 }
 
 // The batch that a writer was asked about, and whether an earlier run had already done the work.
@@ -381,6 +382,15 @@ pub fn Snapshot.begin_in(self, prefix: Prefix, which: NumberOrName) -> Cursor {
             == (prefix.covers(key)
               and batch.first <= keys.serial_of(key) < min(batch.end, @head.observations))
         }
+    }
+  }
+
+  // No withdrawn batch passes for one with nothing to show, and no kept one is called withdrawn.
+  claim every image: Image {
+    if (succeeds or fails WrongBatch(:withdrawn)) and @pages.reads_as(image) {
+      last find_batch returned batch
+        and is_meant(batch, which)
+        and succeeds == (not @head.withdrawals.lists(image, batch.number))
     }
   }
 

@@ -900,10 +900,6 @@ fn Model.visible(self) -> List<Observation> {
   matching(kept.flat_map(batch => copy batch.observations), 0, 0)
 }
 
-fn ModelBatch.visible(self) -> List<Observation> {
-  if @is_withdrawn { [] } else { matching(@observations, 0, 0) }
-}
-
 fn Model.expect_add(edit self, name: Name?, observations: [Observation]) {
   count = observations.size
   index = @batches.find_where(batch => name is not none and batch.name == name) else {
@@ -996,7 +992,14 @@ test "names, withdrawals, listings and scans agree with plain lists" (
           :number(index + 1)
         }
 
-        model.scans.push((open("s").begin_in(prefix(0, 0), which).token(), batch.visible()))
+        // A scan that begins at all has to give the whole batch.
+        from = open("s").begin_in(prefix(0, 0), which) catch :withdrawn {
+          expect batch.is_withdrawn
+          continue
+        }
+
+        expect not batch.is_withdrawn
+        model.scans.push((from.token(), matching(batch.observations, 0, 0)))
       }
       :resume(limit) => model.expect_resumed(limit)
       :hold_open => {
