@@ -2,13 +2,7 @@
 
 ## Open questions about the spec
 
-- What should `--batch` print for a withdrawn batch? Its ticket says as many lines as the batch's
-  COUNT, which `batches` still shows. But rule 12 keeps that batch out of every later scan, and the
-  ticket doesn't lift it. So for now it prints nothing, and exits with 0.
-- Is `--batch` with `--limit` worth an index by batch? It has to read past other batches'
-  observations to find its next line, or to learn that there's none. So it can take longer than the
-  same limit without `--batch`, though no longer than the scan without either. An index would slow
-  each `add`, and the batches that are already stored wouldn't be in it. For now there's none.
+None.
 
 ## Rules that must always hold
 
@@ -35,6 +29,8 @@
 16. Backing up and restoring by README.md's commands, as shown, gives me a sound store with all that
     it had at the backup, whatever writers are running.
 17. No option that I give is silently dropped.
+18. When a scan or lookup of one batch exits with 0, I have all of that batch's matching
+    observations, or a cursor for the rest.
 
 ## Other rules
 
@@ -47,7 +43,8 @@
 - In a prefix such as `ff/3`, the bits past the length are ignored, and a length beyond the digits
   given is refused.
 - Blank lines in a batch are skipped. An empty batch commits, and gets a number.
-- A lookup or a scan that finds nothing prints nothing, and exits with 0.
+- A lookup or a scan that finds nothing prints nothing, and exits with 0, unless its `--batch` is
+  refused.
 - `--limit 0` prints only a cursor, which fixes the start of a scan for later. If nothing matches,
   there's no cursor either.
 - A cursor is refused by another store. A copy of its own that lacks only empty batches takes it,

@@ -48,8 +48,8 @@ Build it with `stet build -o tmp/apradix`, and put that on your PATH.
 
 With `--batch BATCH`, a number or a name, `lookup` and `scan` print only what that batch added. The
 limit counts only those lines, and the cursor keeps to the batch, so `resume` takes no `--batch`. An
-unknown batch exits with 2. **A withdrawn batch prints nothing,** though `batches` still has its
-count.
+unknown batch exits with 2. So does a withdrawn one, even if it's empty, and the message says that
+it was withdrawn. A scan that began before the withdrawal still finishes, and so do its cursors.
 
 `--batch`, `--name` and `--limit` (or `-n`) can each be given only once. A repeat, even with the
 same value, exits with 2 and does nothing.

@@ -719,6 +719,7 @@ test "so do writers that name or withdraw the same batch, and those who read it"
     ("scan s", "withdraw s 1"),
     ("batches s", "withdraw s 1"),
     ("scan s --batch 1", "withdraw s 1"),
+    ("withdraw s 1", "scan s --batch 1"),
     ("scan s --batch 2", "add s a"),
     ("add s b --name x", "scan s --batch x"),
   )

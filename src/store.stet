@@ -368,7 +368,7 @@ pub fn Snapshot.begin(self, prefix: Prefix) -> Cursor {
   )
 }
 
-// The same, for just the observations that one batch added.
+// The same, for just the observations that one batch added. It refuses one that was withdrawn.
 pub fn Snapshot.begin_in(self, prefix: Prefix, which: NumberOrName) -> Cursor {
   // It wants all of the prefix's keys in the run of the batch that's meant, and no others.
   claim every image: Image {
@@ -394,10 +394,13 @@ pub fn Snapshot.begin_in(self, prefix: Prefix, which: NumberOrName) -> Cursor {
     }
   }
 
-  // It names this state as any cursor does, so it leaves out the batch if that's been withdrawn.
+  // It names this state as any cursor does, so a later withdrawal doesn't affect it.
   claim if succeeds { Cursor { ..result, only: none } == @begin(prefix) }
 
-  Cursor { ..@begin(prefix), only: find_batch(@head, @pages, which).run() }
+  found = find_batch(@head, @pages, which)
+  if @head.withdrawals.has_batch(@pages, found.number) { fail WrongBatch.withdrawn }
+
+  Cursor { ..@begin(prefix), only: found.run() }
 }
 
 spec fn Snapshot.is_source_of(self, begun: Cursor) -> Bool {

@@ -212,7 +212,11 @@ test "a scan of an empty or withdrawn batch reads no observations" {
   _ = withdraw("s", :number(1))
 
   snapshot = open("s")
-  from = snapshot.begin_in(prefix(0, 0), :number(each(1, 2)))
+  reads_at_start = Disk.read_at.calls.size
+  expect snapshot.begin_in(prefix(0, 0), :number(1)) fails :withdrawn
+  expect Disk.read_at.calls.size - reads_at_start <= 5  // The catalog, and the withdrawals.
+
+  from = snapshot.begin_in(prefix(0, 0), :number(2))
   reads_before = Disk.read_at.calls.size
   expect snapshot.scan(from, 0, _ => {}) is none
   expect Disk.read_at.calls.size - reads_before <= 1  // That one is for the withdrawals.
@@ -307,6 +311,11 @@ fn Family.apply(edit self, event: Event) {
     }
     :begin_in(on, pick, limit) => {
       (snapshot, batch) = (open(path_of(on)), max(@held[on].batches.size - pick, 1))
+      if @held[on].is_withdrawn(batch) {
+        expect snapshot.begin_in(prefix(0, 0), :number(batch)) fails :withdrawn
+        return
+      }
+
       from = snapshot.begin_in(prefix(0, 0), :number(batch))
       if snapshot.scan(from, limit, _ => {}) is some(rest) {
         @scans.push(Begun { token: rest.token(), held: @held[on], taken: limit, batch })
@@ -850,12 +859,20 @@ test "a scan of one batch meets damage with an error, and doesn't take the batch
     var damaged = copy pages, found = List<Observation>()
     damaged[page * 68] ^= 0x04
     io.save("s/pages", damaged)
-    _ = resume(open("s").begin_in(prefix(0, 0), which).token(), none, edit found) catch Damaged(_) {
-      expect found.is_empty() or (number == 4 and found == numbered(4, 5))
+    from = (open("s").begin_in(prefix(0, 0), which) catch Damaged(_) {
+      continue
+    }) catch :withdrawn {
+      expect number == 3
       continue
     }
 
-    expect found == if number == 4 { numbered(4, 5) } else { [] }
+    expect number == 4
+    _ = resume(from.token(), none, edit found) catch Damaged(_) {
+      expect found.is_empty() or found == numbered(4, 5)
+      continue
+    }
+
+    expect found == numbered(4, 5)
   }
 }
 

@@ -63,6 +63,9 @@ size=$(wc -c < whole/pages)
 [ "$(wc -c < whole/pages)" -eq $((size + 2 * 4096)) ]
 "$PROGRAM" scan whole > scanned
 [ ! -s scanned ]
+code=0
+"$PROGRAM" scan whole --batch all > scanned 2> error || code=$?
+[ "$code $(cat scanned error)" = '2 apradix: that batch was withdrawn' ]
 "$PROGRAM" batches whole | grep -qx '1 all 10000000 1 2 withdrawn'
 "$PROGRAM" check whole > summary
 grep -qx 'observations 0' summary
