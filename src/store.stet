@@ -534,7 +534,7 @@ pub fn Snapshot.scan<E>(
   }
 
   hidden = @head.withdrawals.hidden(@pages, from.last_withdrawal)
-  if from.only is some(run) and hidden.covers(run) { return none }
+  if from.only is some(run) and run.end <= run.first { return none }
 
   var walk = tree.Walk.new(@head.root, from.first, from.last), emitted = 0
   while walk.next(@pages) is some(record) {

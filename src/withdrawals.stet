@@ -243,12 +243,3 @@ pub fn Hidden.until(self, serial: Serial) -> Serial? {
   run = try @runs.get(@runs.partition_point(one => one.end <= serial))
   if run.first <= serial { run.end } else { none }
 }
-
-// Says whether the run is empty or lies within one that's hidden, as a withdrawn batch's does.
-pub fn Hidden.covers(self, run: Run) -> Bool {
-  claim every serial: Serial {
-    if result and run.first <= serial < run.end { @has(serial) }
-  }
-
-  run.end <= run.first or (@until(run.first) is some(end) and run.end <= end)
-}
