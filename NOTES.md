@@ -26,6 +26,7 @@ None.
 13. A withdrawal changes no scan that had already begun.
 14. When I ask for one batch, I never get an observation that another batch added, even on resuming.
 15. Without `--batch`, every answer is as it was before that option, cursors included, and as fast.
+    The one exception is that a repeated option is refused.
 16. Backing up and restoring by README.md's commands, as shown, gives me a sound store with all that
     it had at the backup, whatever writers are running.
 17. No option that I give is silently dropped.

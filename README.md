@@ -98,7 +98,7 @@ This copies the store `city` to a new folder `backup`, and checks the copy:
 The store can be in use. The command holds the writers' lock as it copies, so the backup has every
 batch and withdrawal up to then. If `backup` already exists, it fails, says so, and leaves that
 folder as it was, so give each backup a new name. If it fails otherwise, or is stopped, remove any
-folder that it made.
+folder that it made. This command and the next need `flock`, and GNU's `cp` and `sync`.
 
 ## Restoring
 
@@ -122,7 +122,7 @@ A copy that has all the batches and withdrawals that a scan began with takes its
 came later. One that lacks any of those observations or withdrawals refuses them with exit code 2,
 even if they were added or withdrawn again.
 
-That check uses an id for each batch, which the first versions didn't save. Their stores and cursors
+That rests on an id for each batch, which the first versions didn't save. Their stores and cursors
 still work. But if one of them added different batches to two copies, a cursor that was taken before
 any batch had an id may be accepted by the wrong copy, and give other observations. Once this
 version has run `add` on a store, those without `batches` report it as damaged. Nor can they read
@@ -174,7 +174,8 @@ These hold of the engine for every input, within the limits that follow them. A 
   or makes the store refuse the cursor.
 - **One batch.** With `--batch`, a scan and its cursors keep to the serial numbers that the catalog
   has for that batch. A batch is cataloged with just its own observations' numbers, and no later
-  batch uses them.
+  batch uses them. The scan begins only if the batch isn't listed as withdrawn, and is refused as
+  withdrawn only if it is.
 - **Restores.** A cursor gives nothing unless it has this store's id, and the store has the last
   batch and the last withdrawal that the scan began with, and at least as many observations. If all
   that fits, it isn't refused.
@@ -201,7 +202,7 @@ These hold of the engine for every input, within the limits that follow them. A 
 ### Where the proofs stop
 
 - **That a valid command succeeds is only tested.** Most of the rules say what's true if it does.
-  Which batches `--batch` and `withdraw` refuse is only tested too.
+  Which batches `--batch` and `withdraw` refuse as unknown or too old is only tested too.
 - **The command around the engine is only tested.** That covers reading lines and arguments, handing
   them to the engine, and printing its answers. It also covers all messages and exit codes, the
   number and count that a writer prints, and all of `batches` and `check`.
@@ -226,6 +227,11 @@ These hold of the engine for every input, within the limits that follow them. A 
   scan checks that no withdrawn runs overlap. The proofs rely on both.
 - Names, retries, withdrawals, listings and scans, of all batches or of one, are compared with plain
   lists, with cursors and open readers from before and after each withdrawal.
+- That a scan leaves out none of a batch that's listed as kept is tested in that way. It rests on
+  the withdrawn runs matching the list of withdrawn batches, which `check` verifies.
+- A repeated option is refused. That's tested for each command's options, in each spelling.
+- The commands above for backing up and restoring are run as they're shown, by `test/backup.py`,
+  beside writers and a scan, and with stores and backups that are missing or damaged.
 - A page's checksum is checked on every read. The head and each cursor have a checksum too. Tests
   damage each byte of a store, and build bad trees and heads whose checksums are good.
 - That `add` meets all the damage in its way before it changes anything, and that it doesn't create
