@@ -6,32 +6,24 @@ None.
 
 ## Rules that must always hold
 
-1. A batch that I was told is committed, or already committed, is never lost, whenever a later run
-   is killed. Nor is a withdrawal that I was told of.
-2. A batch is stored, or withdrawn, whole or not at all, even if the run dies halfway through a
-   split.
-3. A scan gives me every observation that matches its prefix, is in the batch that I asked for, if
-   any, and wasn't withdrawn when it began, and no other, in address order.
-4. Resuming a cursor never skips or repeats an observation that was there when the scan began,
-   however the pages have split since, and wherever the scan stopped.
-5. Runs at the same time never lose each other's batches or withdrawals, and a scan or a listing
-   never sees part of one.
-6. A damaged file or cursor gets an error, and never a wrong answer.
-7. A store or a cursor that an earlier version saved still reads.
-8. A line that was cut short is never stored.
-9. An add or a withdrawal never harms another store, or one that it reports as damaged.
-10. A cursor gives just the rest of its own scan, or is refused.
-11. However often I add under one name, one batch at most is stored.
-12. A withdrawal takes all of its batch, and nothing else, out of every scan that begins later.
-13. A withdrawal changes no scan that had already begun.
-14. When I ask for one batch, I never get an observation that another batch added, even on resuming.
-15. Without `--batch`, every answer is as it was before that option, cursors included, and as fast.
-    The one exception is that a repeated option is refused.
-16. Backing up and restoring by README.md's commands, as shown, gives me a sound store with all that
+1. A batch is stored, or withdrawn, whole or not at all, even if the run dies halfway through a
+   split. No scan or listing sees part of one.
+2. A batch or a withdrawal that I was told is done, or already done, is never lost, whatever runs at
+   the same time and whenever a later run is killed.
+3. However often I add under one name, one batch at most is stored.
+4. A line that was cut short is never stored.
+5. A scan or a lookup that exits with 0 gives me just the observations that match it and were stored
+   and not withdrawn when it began, in address order, or else the first of them and a cursor for the
+   rest. If I ask for one batch, only what that batch added matches. A withdrawal takes out all of
+   its batch, and nothing else.
+6. A cursor gives just the rest of its own scan, or is refused. Nothing is skipped or repeated,
+   wherever the scan stopped, and no later batch, split or withdrawal changes a scan that has begun.
+7. A damaged file or cursor gets an error, and never a wrong answer.
+8. An add or a withdrawal never harms another store, or one that it reports as damaged.
+9. A store or a cursor that an earlier version saved still reads.
+10. Backing up and restoring by README.md's commands, as shown, gives me a sound store with all that
     it had at the backup, whatever writers are running.
-17. No option that I give is silently dropped.
-18. When a scan or lookup of one batch exits with 0, I have all of that batch's matching
-    observations, or a cursor for the rest.
+11. No option that I give is silently dropped.
 
 ## Other rules
 
