@@ -62,25 +62,9 @@ pub fn History.includes(
   mark = Mark { observations: horizon, id }
   if (horizon == observations and id == @last) or @recent.has(mark) { return true }
 
+  // The search stops at the mark, so that damage to later ones can't affect the answer.
   wanted = mark.record()
-  var walk = tree.Walk.new(@older, wanted.key, wanted.key)
-  while walk.next(pages) is some(record) {
-    invariant every image: Image {
-      every stored: Record {
-        if pages.reads_as(image) and walk.has_left(image, stored) {
-          image.tree_holds(@older, stored)
-        }
-      }
-    }
-
-    invariant every image: Image {
-      if pages.reads_as(image) and image.tree_holds(@older, wanted) { walk.has_left(image, wanted) }
-    }
-
-    if record == wanted { return true }
-  }
-
-  false
+  tree.has_all(pages, @older, [wanted], up_to: wanted.key)
 }
 
 // Returns the history after one more batch, in a store that had this many observations before it.

@@ -9,6 +9,7 @@ pub const address_bits = 48
 pub const serial_bits = 48
 pub const key_bits = address_bits + serial_bits
 pub const max_serial = (1 << serial_bits) - 1
+pub const max_key: Key = (i128(1) << key_bits) - 1
 
 pub type Address = Int where 0 <= it < 1 << address_bits
 pub type Serial = Int where 0 <= it < 1 << serial_bits

@@ -188,16 +188,18 @@ fn list(pages: PageFile, root: Link?, prefix: Prefix) -> List<Record> {
   found
 }
 
-// Says whether the tree has each of these records, which are in order. It reads no page twice.
-pub fn has_all(pages: PageFile, root: Link?, records: [Record]) -> Bool {
+// Says whether the tree has each of these records, which are in order. It reads no page twice,
+// and none whose prefix is past `up_to`.
+pub fn has_all(pages: PageFile, root: Link?, records: [Record], up_to: Key = keys.max_key) -> Bool {
   proved require every i in 1..records.size { records[i - 1].key < records[i].key }
+  proved require every record in records { record.key <= up_to }
   claim every image: Image {
     if succeeds and pages.reads_as(image) {
       result == every record in records { image.tree_holds(root, record) }
     }
   }
 
-  var walk = Walk.new(root, 0, Prefix.new(0, 0).last())
+  var walk = Walk.new(root, 0, up_to)
   for at, record in records {
     invariant every image: Image {
       every stored: Record {
