@@ -23,8 +23,7 @@ pub type BatchNumber = Int where 1 <= it < 1 << keys.address_bits
 pub data Batch {
   number: BatchNumber,
   name: Name?,
-  first: Serial,  // its observations have the serial numbers from this one to just before `end`
-  end: Serial,
+  run: Run,       // its observations' serial numbers
   earliest: Int,  // this and `latest` are 0 if it's empty
   latest: Int,
 }
@@ -45,16 +44,13 @@ pub fn Batch.new(
   Batch {
     number,
     name,
-    first,
-    end: first + observations.size,
+    run: Run { first, end: first + observations.size },
     earliest: observations.min_by(seen => seen.time)?.time else 0,
     latest: observations.max_by(seen => seen.time)?.time else 0,
   }
 }
 
-pub fn Batch.count(self) -> Int { @end - @first }
-
-pub fn Batch.run(self) -> Run { Run { first: @first, end: @end } }
+pub fn Batch.count(self) -> Int { @run.count() }
 
 pub data Catalog { batches: Link? = none, names: Link? = none }
 
@@ -62,8 +58,8 @@ pub fn Catalog.roots(self) -> List<Link> { tree.as_list(@batches) + tree.as_list
 
 // Says whether the catalog has this batch's serial numbers.
 pub spec fn Catalog.has_run_of(self, image: Image, batch: Batch) -> Bool {
-  image.tree_holds(@batches, field(batch.number, 0, batch.first))
-    and image.tree_holds(@batches, field(batch.number, 1, batch.end))
+  image.tree_holds(@batches, field(batch.number, 0, batch.run.first))
+    and image.tree_holds(@batches, field(batch.number, 1, batch.run.end))
 }
 
 // Says whether the catalog's entry under this batch's number is just this batch.
@@ -158,12 +154,12 @@ pub fn Catalog.verify(self, pages: PageFile, batch_count: Int, observations: Int
   batches = @list(pages)
   var number = batch_count, end = observations
   for batch in reverse batches {
-    if batch.number != number or batch.end != end {
+    if batch.number != number or batch.run.end != end {
       fail Damaged { problem: "batch {batch.number} is out of place" }
     }
 
     number -= 1
-    end = batch.first
+    end = batch.run.first
   }
 
   expected = batches.flat_map(batch => batch.index_records()).sorted_by(record => record.key)
@@ -214,8 +210,8 @@ pub fn Catalog.check_next(self, pages: PageFile, batch: Batch) {
 }
 
 spec fn Batch.is_written_with(self, record: Record) -> Bool {
-  record == field(@number, 0, @first)
-    or record == field(@number, 1, @end)
+  record == field(@number, 0, @run.first)
+    or record == field(@number, 1, @run.end)
     or record == field(@number, 2, @earliest)
     or record == field(@number, 3, @latest)
     or (@name is some(name)
@@ -248,8 +244,8 @@ fn Batch.records(self) -> List<Record> {
   claim every record: Record { result.has(record) == @is_written_with(record) }
 
   fields: List<Record> = [
-    field(@number, 0, @first),
-    field(@number, 1, @end),
+    field(@number, 0, @run.first),
+    field(@number, 1, @run.end),
     field(@number, 2, @earliest),
     field(@number, 3, @latest),
   ]
@@ -286,7 +282,9 @@ fn field(number: BatchNumber, index: Serial, value: Int) -> Record {
 
 // Takes all of one batch's records, and fails unless they're just what it would be written as.
 fn batch_from(records: [Record]) -> Batch {
-  if decode(records) is some(batch) and batch.first <= batch.end and batch.records() == records {
+  if decode(records) is some(batch)
+      and batch.run.first <= batch.run.end
+      and batch.records() == records {
     return batch
   }
 
@@ -299,8 +297,7 @@ fn decode(records: [Record]) -> Batch? {
   Batch {
     number: try BatchNumber.of(keys.address_of(first.key)),
     name: if pieces.is_empty() { none } else { try decode_name(pieces) },
-    first: try Serial.of(first.time),
-    end: try Serial.of(end.time),
+    run: Run { first: try Serial.of(first.time), end: try Serial.of(end.time) },
     earliest: earliest.time,
     latest: latest.time,
   }

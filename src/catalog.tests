@@ -5,11 +5,11 @@ import system { FakeDisk }
 with Fs, Disk, FileInfo, FileControl = FakeDisk.new()
 
 fn batch_named(number: BatchNumber, name: Name?) -> Batch {
-  Batch { number, name, first: 3, end: 5, earliest: -2, latest: 9 }
+  Batch { number, name, run: Run { first: 3, end: 5 }, earliest: -2, latest: 9 }
 }
 
 test "a batch reads back as it was written" (batch: Batch) {
-  in_order = Batch { ..batch, end: max(batch.first, batch.end) }
+  in_order = Batch { ..batch, run: Run { ..batch.run, end: max(batch.run.first, batch.run.end) } }
   expect batch_from(in_order.records()) == in_order
 }
 
@@ -58,7 +58,8 @@ test "names with the same hash are told apart" {
 test "a check notices a name that's missing from the index, or that has no batch" {
   var pages = PageFile.new(io.open_to_write("pages"), 68, 0)
   first = Catalog {}.followed_by(edit pages, batch_named(1, "a"))
-  both = first.followed_by(edit pages, Batch { ..batch_named(2, "b"), first: 5 })
+  second = Batch { ..batch_named(2, "b"), run: Run { first: 5, end: 5 } }
+  both = first.followed_by(edit pages, second)
   expect both.verify(pages, 2, 5).size == 2
   expect Catalog { ..both, names: first.names }.verify(pages, 2, 5) fails Damaged { .. }
   expect Catalog { ..first, names: both.names }.verify(pages, 1, 5) fails Damaged { .. }
@@ -73,6 +74,7 @@ test "a check notices batches that skip or repeat a number or an observation" {
   expect first.verify(pages, 1, 6) fails Damaged { .. }
 
   (number, from) = each((2, 4), (2, 6), (3, 5))
-  both = first.followed_by(edit pages, Batch { ..batch_named(number, none), first: from, end: 9 })
+  second = Batch { ..batch_named(number, none), run: Run { first: from, end: 9 } }
+  both = first.followed_by(edit pages, second)
   expect both.verify(pages, number, 9) fails Damaged { problem: "batch 1 is out of place" }
 }

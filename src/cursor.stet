@@ -56,7 +56,7 @@ pub fn Cursor.wants(self, key: Key) -> Bool {
   serial = serial_of(key)
   @first <= key <= @last
     and serial < @horizon
-    and (@only is none or (@only is some(run) and run.first <= serial < run.end))
+    and (@only is none or (@only is some(run) and run.has(serial)))
 }
 
 // Returns where to go on from a key that isn't wanted, past its address's keys in other batches.

@@ -23,6 +23,19 @@ pub data Run { first: Serial, end: Serial }
 
 pub Run is Bytes { is_saved = true }
 
+// What `has` means. Claims use this one, so that a slip in the code can't change them too.
+pub spec fn Run.spans(self, serial: Int) -> Bool { @first <= serial < @end }
+
+pub fn Run.has(self, serial: Serial) -> Bool {
+  claim result == @spans(serial)
+
+  @first <= serial < @end
+}
+
+pub fn Run.count(self) -> Int { @end - @first }
+
+pub fn Run.is_empty(self) -> Bool { @end <= @first }
+
 pub fn key_of(address: Address, serial: Serial) -> Key {
   claim address_of(result) == address and serial_of(result) == serial
 

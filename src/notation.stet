@@ -35,8 +35,8 @@ pub fn format_batch(batch: Batch, is_withdrawn: Bool) -> Text {
 }
 
 pub fn parse_address(text: [u8]) -> Address? {
-  run = try parse_hex(text)
-  if run.length == address_bits { run.bits } else { none }
+  given = try parse_hex(text)
+  if given.length == address_bits { given.bits } else { none }
 }
 
 // Reads hex digits as in "aa:bb:c", the first bits of some as in "aa:bb:c0/18", or "bits:10110".
@@ -44,22 +44,22 @@ pub fn parse_prefix(text: [u8]) -> Prefix? {
   if text.strip_prefix("bits:") is some(digits) { return (try parse_digits(digits, 1)).prefix() }
 
   (hex, length_text) = text.cut('/')
-  run = try parse_hex(hex)
-  length = if length_text is some(digits) { try digits.parse_digits(10) } else { run.length }
-  if length > run.length { return none }
+  given = try parse_hex(hex)
+  length = if length_text is some(digits) { try digits.parse_digits(10) } else { given.length }
+  if length > given.length { return none }
 
-  Run { ..run, length }.prefix()
+  LeadingBits { ..given, length }.prefix()
 }
 
 // The first `length` bits of an address.
-data Run { bits: Address, length: RunLength }
-type RunLength = Int where 0 <= it <= address_bits
+data LeadingBits { bits: Address, length: BitCount }
+type BitCount = Int where 0 <= it <= address_bits
 
-fn Run.prefix(self) -> Prefix { Prefix.new(keys.key_of(@bits, 0), @length) }
+fn LeadingBits.prefix(self) -> Prefix { Prefix.new(keys.key_of(@bits, 0), @length) }
 
 // Reads hex digits, with either no separators or one after each pair. A group such as the "b" of
 // "a:b:c" is refused, since some tools mean "0b" by it.
-fn parse_hex(text: [u8]) -> Run? {
+fn parse_hex(text: [u8]) -> LeadingBits? {
   if text.is_empty() { return none }
   if text.get(2) is not some(':' | '-') { return parse_digits(text, 4) }
 
@@ -71,14 +71,14 @@ fn parse_hex(text: [u8]) -> Run? {
   parse_digits(digits, 4)
 }
 
-fn parse_digits(digits: [u8], bits_each: Int) -> Run? {
+fn parse_digits(digits: [u8], bits_each: Int) -> LeadingBits? {
   require bits_each == 1 or bits_each == 4
 
-  length = try RunLength.of(digits.size * bits_each)
-  if length == 0 { return Run { bits: 0, length } }
+  length = try BitCount.of(digits.size * bits_each)
+  if length == 0 { return LeadingBits { bits: 0, length } }
 
   value = try digits.parse_digits(1 << bits_each)
-  Run { bits: value << (address_bits - length), length }
+  LeadingBits { bits: value << (address_bits - length), length }
 }
 
 fn format_address(address: Address) -> Text {

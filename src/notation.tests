@@ -50,7 +50,7 @@ test "a prefix is hex digits, the first bits of some, or bits" {
 
 test "every run of an address's bits can be written both ways" (
   address: Address,
-  length: RunLength,
+  length: BitCount,
 ) {
   expect parse_prefix("{format_address(address)}/{length}") == prefix(address, length)
   expect parse_prefix("bits:{address.to_radix(2, 48).first_bytes(length)}")

@@ -17,7 +17,7 @@ import ./catalog { Batch, BatchNumber }
 import ./cursor { Cursor }
 import ./head { Head }
 import ./image { Image }
-import ./keys { Prefix, Run, Serial }
+import ./keys { Prefix, Serial }
 import ./observation { Observation }
 import ./page { Link, PageSize, Record }
 import ./page_file { Damaged, PageFile }
@@ -178,12 +178,13 @@ fn is_same_batch(base: Head, pages: PageFile, earlier: Batch, batch: [Observatio
     if succeeds and pages.reads_as(image) { result == holds_batch(base, image, earlier, batch) }
   }
 
-  earlier.count() == batch.size and tree.has_all(pages, base.root, records_of(batch, earlier.first))
+  earlier.count() == batch.size
+    and tree.has_all(pages, base.root, records_of(batch, earlier.run.first))
 }
 
 spec fn holds_batch(state: Head, image: Image, entry: Batch, batch: [Observation]) -> Bool {
   entry.count() == batch.size and every record: Record {
-    if is_from_batch(record, batch, entry.first) { image.tree_holds(state.root, record) }
+    if is_from_batch(record, batch, entry.run.first) { image.tree_holds(state.root, record) }
   }
 }
 
@@ -376,11 +377,12 @@ pub fn Snapshot.begin_in(self, prefix: Prefix, which: NumberOrName) -> Cursor {
       last find_batch returned batch
         and is_meant(batch, which)
         and @head.catalog.has_entry(image, batch)
-        and result.only == Run { first: batch.first, end: batch.end }
+        and result.only == batch.run
         and every key: keys.Key {
           result.wants(key)
             == (prefix.covers(key)
-              and batch.first <= keys.serial_of(key) < min(batch.end, @head.observations))
+              and batch.run.spans(keys.serial_of(key))
+              and keys.serial_of(key) < @head.observations)
         }
     }
   }
@@ -400,7 +402,7 @@ pub fn Snapshot.begin_in(self, prefix: Prefix, which: NumberOrName) -> Cursor {
   found = find_batch(@head, @pages, which)
   if @head.withdrawals.has_batch(@pages, found.number) { fail WrongBatch.withdrawn }
 
-  Cursor { ..@begin(prefix), only: found.run() }
+  Cursor { ..@begin(prefix), only: found.run }
 }
 
 spec fn Snapshot.is_source_of(self, begun: Cursor) -> Bool {
@@ -436,7 +438,7 @@ pub fn Snapshot.scan<E>(
   // A scan of one batch passes on nothing from outside its run, and nor will the cursor for the
   // rest.
   claim before emit_record(record, _) {
-    if from.only is some(run) { run.first <= keys.serial_of(record.key) < run.end }
+    if from.only is some(run) { run.spans(keys.serial_of(record.key)) }
   }
 
   claim if succeeds and result is some(rest) { rest.only == from.only }
@@ -534,7 +536,7 @@ pub fn Snapshot.scan<E>(
   }
 
   hidden = @head.withdrawals.hidden(@pages, from.last_withdrawal)
-  if from.only is some(run) and run.end <= run.first { return none }
+  if from.only is some(run) and run.is_empty() { return none }
 
   var walk = tree.Walk.new(@head.root, from.first, from.last), emitted = 0
   while walk.next(@pages) is some(record) {
@@ -745,12 +747,10 @@ fn commit(
   records: [Record],
   entry: Batch,
 ) -> Head {
-  proved require every record in records { keys.serial_of(record.key) >= base.observations }
-
   // The entry's run has the serial numbers of this batch, and of no other.
   proved require entry.number == base.batches + 1
-  proved require entry.first == base.observations and entry.count() == records.size
-  proved require every record in records { keys.serial_of(record.key) < entry.end }
+  proved require entry.run.first == base.observations and entry.count() == records.size
+  proved require every record in records { entry.run.spans(keys.serial_of(record.key)) }
 
   // The head moves only after the new pages are durable, and success means that it has moved.
   claim before io.Folder.save(_, _, _, _, _) { io.File.sync returned _ }
@@ -791,7 +791,7 @@ fn commit(
   claim every image: Image {
     if succeeds and pages.ends_as(image) and counts_all(base, image) {
       counts_all(result, image) and every record: Record {
-        if keys.serial_of(record.key) < entry.first {
+        if keys.serial_of(record.key) < entry.run.first {
           image.tree_holds(result.root, record) == image.tree_holds(base.root, record)
         } else {
           image.tree_holds(result.root, record) == records.has(record)
@@ -892,7 +892,7 @@ fn commit_withdrawal(folder: io.Folder, base: Head, take pages: PageFile, batch:
       if succeeds and pages.ends_as(image) and base.withdrawals.are_in_order(image) {
         result.withdrawals.hides(image, result.withdrawals.last, serial)
           == (base.withdrawals.hides(image, base.withdrawals.last, serial)
-            or batch.first <= serial < batch.end)
+            or batch.run.spans(serial))
       }
     }
   }

@@ -1,5 +1,6 @@
 import system { FakeDisk }
 import ./history
+import ./keys { Run }
 import ./samples { Sample, SmallPage }
 
 with Fs, Disk, FileInfo, FileControl = FakeDisk.new()

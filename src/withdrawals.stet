@@ -113,7 +113,7 @@ pub fn Withdrawals.hidden(self, pages: PageFile, last: Withdrawal?) -> Hidden {
     }
 
     run = Run { first: address_of(record.key), end: Serial.of(record.time) else fail mismatch() }
-    if serial_of(record.key) > count_up_to(last) or run.end <= run.first { continue }
+    if serial_of(record.key) > count_up_to(last) or run.is_empty() { continue }
     if runs.last() is some(previous) and previous.end > run.first {
       fail Damaged { problem: "observation {run.first} is withdrawn twice" }
     }
@@ -140,7 +140,7 @@ pub fn Withdrawals.verify(self, pages: PageFile, batches: [Batch]) -> Int {
 
   if tree.all(pages, @by_serial) != runs.sorted_by(record => record.key) { fail mismatch() }
 
-  @hidden(pages, @last).runs.sum(run => run.end - run.first)
+  @hidden(pages, @last).runs.sum(run => run.count())
 }
 
 fn mismatch() -> Damaged {
@@ -163,7 +163,7 @@ pub fn Withdrawals.followed_by(self, edit pages: PageFile, batch: Batch, id: Int
     every serial: Serial {
       if succeeds and pages.ends_as(image) and @are_in_order(image) {
         result.hides(image, result.last, serial)
-          == (@hides(image, @last, serial) or batch.first <= serial < batch.end)
+          == (@hides(image, @last, serial) or batch.run.spans(serial))
       }
     }
   }
@@ -214,11 +214,11 @@ fn Withdrawal.record(self) -> Record {
 }
 
 fn run_record(batch: Batch, order: Serial) -> Record {
-  Record { key: key_of(batch.first, order), time: batch.end, signal: 0 }
+  Record { key: key_of(batch.run.first, order), time: batch.run.end, signal: 0 }
 }
 
 spec fn any_has(runs: [Run], serial: Int) -> Bool {
-  any run in runs { run.first <= serial < run.end }
+  any run in runs { run.spans(serial) }
 }
 
 spec fn are_apart(runs: [Run]) -> Bool {
@@ -241,5 +241,5 @@ pub fn Hidden.until(self, serial: Serial) -> Serial? {
   }
 
   run = try @runs.get(@runs.partition_point(one => one.end <= serial))
-  if run.first <= serial { run.end } else { none }
+  if run.has(serial) { run.end } else { none }
 }

@@ -6,7 +6,7 @@ with Fs, Disk, FileInfo, FileControl = FakeDisk.new()
 fn empty_file() -> PageFile { PageFile.new(io.open_to_write("pages"), 68, 0) }
 
 fn batch_of(number: BatchNumber, first: Serial, end: Serial) -> Batch {
-  Batch { number, name: none, first, end, earliest: 0, latest: 0 }
+  Batch { number, name: none, run: Run { first, end }, earliest: 0, latest: 0 }
 }
 
 test "a check notices withdrawals that aren't of whole batches, or whose trees disagree" {
