@@ -2,7 +2,7 @@
 //
 // This is a tree of its own, in the same file as the observations. Its pages are laid out for
 // observations, so a batch is spread over several records. Each has the batch's number where an
-// address would go, the field's where a serial number would, and the value where a time would.
+// address would go, a field's index where a serial number would, and its value where a time would.
 //
 // A second tree leads from a name's hash to the number of each batch whose name has that hash.
 import crc
@@ -14,7 +14,15 @@ import ./page { Link, Record }
 import ./page_file { Damaged, PageFile }
 import ./tree
 
-// A name follows the other fields, in pieces.
+// Existing stores have these indexes, so they can't change.
+table Field | index: Serial {
+  run_first | 0
+  run_end   | 1
+  earliest  | 2
+  latest    | 3
+}
+
+// A name follows those fields, in pieces.
 const fields_before_name = 4
 const piece_bytes = 8
 
@@ -58,8 +66,8 @@ pub fn Catalog.roots(self) -> List<Link> { tree.as_list(@batches) + tree.as_list
 
 // Says whether the catalog has this batch's serial numbers.
 pub spec fn Catalog.has_run_of(self, image: Image, batch: Batch) -> Bool {
-  image.tree_holds(@batches, field(batch.number, 0, batch.run.first))
-    and image.tree_holds(@batches, field(batch.number, 1, batch.run.end))
+  image.tree_holds(@batches, field(batch.number, :run_first, batch.run.first))
+    and image.tree_holds(@batches, field(batch.number, :run_end, batch.run.end))
 }
 
 // Says whether the catalog's entry under this batch's number is just this batch.
@@ -210,10 +218,10 @@ pub fn Catalog.check_next(self, pages: PageFile, batch: Batch) {
 }
 
 spec fn Batch.is_written_with(self, record: Record) -> Bool {
-  record == field(@number, 0, @run.first)
-    or record == field(@number, 1, @run.end)
-    or record == field(@number, 2, @earliest)
-    or record == field(@number, 3, @latest)
+  record == field(@number, :run_first, @run.first)
+    or record == field(@number, :run_end, @run.end)
+    or record == field(@number, :earliest, @earliest)
+    or record == field(@number, :latest, @latest)
     or (@name is some(name)
       and any index in 0..piece_count(name) { record == name_record(@number, name, index) })
 }
@@ -244,10 +252,10 @@ fn Batch.records(self) -> List<Record> {
   claim every record: Record { result.has(record) == @is_written_with(record) }
 
   fields: List<Record> = [
-    field(@number, 0, @run.first),
-    field(@number, 1, @run.end),
-    field(@number, 2, @earliest),
-    field(@number, 3, @latest),
+    field(@number, :run_first, @run.first),
+    field(@number, :run_end, @run.end),
+    field(@number, :earliest, @earliest),
+    field(@number, :latest, @latest),
   ]
 
   name = @name else return fields
@@ -262,7 +270,7 @@ fn name_record(number: BatchNumber, name: Name, index: Int) -> Record {
 
   padded = concat([name, [0; piece_bytes]])
   piece = Int.wrap(padded.load_be64(index * piece_bytes))
-  Record { ..field(number, fields_before_name + index, piece), signal: i16(name.size) }
+  Record { ..record_at(number, fields_before_name + index, piece), signal: i16(name.size) }
 }
 
 fn Batch.index_records(self) -> List<Record> {
@@ -276,9 +284,15 @@ fn index_record(number: BatchNumber, name: Name) -> Record {
 // Stores are indexed by this, so it can't change.
 fn hash(name: Name) -> Address { Int(crc.crc32c(0, name)) }
 
-fn field(number: BatchNumber, index: Serial, value: Int) -> Record {
+fn field(number: BatchNumber, which: Field, value: Int) -> Record {
+  record_at(number, which.index, value)
+}
+
+fn record_at(number: BatchNumber, index: Serial, value: Int) -> Record {
   Record { key: keys.key_of(number, index), time: value, signal: 0 }
 }
+
+fn value_of(record: Record) -> Int { record.time }
 
 // Takes all of one batch's records, and fails unless they're just what it would be written as.
 fn batch_from(records: [Record]) -> Batch {
@@ -297,14 +311,14 @@ fn decode(records: [Record]) -> Batch? {
   Batch {
     number: try BatchNumber.of(keys.address_of(first.key)),
     name: if pieces.is_empty() { none } else { try decode_name(pieces) },
-    run: Run { first: try Serial.of(first.time), end: try Serial.of(end.time) },
-    earliest: earliest.time,
-    latest: latest.time,
+    run: Run { first: try Serial.of(value_of(first)), end: try Serial.of(value_of(end)) },
+    earliest: value_of(earliest),
+    latest: value_of(latest),
   }
 }
 
 fn decode_name(pieces: [Record]) -> Name? {
   var padded = List<u8>()
-  for piece in pieces { padded.put_be64(u64.wrap(piece.time)) }
+  for piece in pieces { padded.put_be64(u64.wrap(value_of(piece))) }
   Name.of(try padded.slice(0, pieces[0].signal)?.utf8())
 }

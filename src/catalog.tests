@@ -21,9 +21,9 @@ test "so does a name of each size" {
 test "records that no batch would be written as are refused" {
   records = batch_named(7, each<Name?>(none, "north-east")).records()
   expect batch_from(records[..records.size - 1]) fails Damaged { .. }
-  expect batch_from(records[..3] + [field(7, 4, 9)]) fails Damaged { .. }
-  expect batch_from(records + [field(7, 9, 0)]) fails Damaged { .. }
-  expect batch_from([field(7, 0, each(-1, 6))] + records[1..]) fails Damaged { .. }
+  expect batch_from(records[..3] + [record_at(7, 4, 9)]) fails Damaged { .. }
+  expect batch_from(records + [record_at(7, 9, 0)]) fails Damaged { .. }
+  expect batch_from([field(7, :run_first, each(-1, 6))] + records[1..]) fails Damaged { .. }
 }
 
 // Existing stores hold these bytes, so they can't change.

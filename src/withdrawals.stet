@@ -8,6 +8,11 @@
 // those that a scan began with (see history.stet).
 //
 // These are two trees in the same file as the observations, with a record in each for a withdrawal.
+// Their pages are laid out for observations, so a record's parts stand for other things:
+//
+//     tree        address                serial number   time
+//     by_batch    the batch's number     the order       the id
+//     by_serial   the start of the run   the order       the end of the run
 import ./catalog { Batch, BatchNumber }
 import ./image { Image }
 import ./keys { Run, Serial, address_of, key_of, serial_of }
@@ -36,7 +41,8 @@ pub spec fn Withdrawals.hides(self, image: Image, last: Withdrawal?, serial: Ser
 }
 
 spec fn run_hides(record: Record, count: Int, serial: Int) -> Bool {
-  serial_of(record.key) <= count and address_of(record.key) <= serial < record.time
+  (first, order, end) = (address_of(record.key), serial_of(record.key), record.time)
+  order <= count and first <= serial < end
 }
 
 // What `includes` means, going by what the file holds.
@@ -91,7 +97,7 @@ pub fn Withdrawals.has_batch(self, pages: PageFile, number: BatchNumber) -> Bool
 }
 
 pub fn Withdrawals.batch_numbers(self, pages: PageFile) -> Set<Int> {
-  Set.of(tree.all(pages, @by_batch).map(record => Int(address_of(record.key))))
+  Set.of(tree.all(pages, @by_batch).map(record => batch_number_of(record)))
 }
 
 // Returns the serial numbers that were withdrawn when `last` was the last withdrawal.
@@ -112,8 +118,8 @@ pub fn Withdrawals.hidden(self, pages: PageFile, last: Withdrawal?) -> Hidden {
         == any done in records[..at] { run_hides(done, count_up_to(last), serial) }
     }
 
-    run = Run { first: address_of(record.key), end: Serial.of(record.time) else fail mismatch() }
-    if serial_of(record.key) > count_up_to(last) or run.is_empty() { continue }
+    run = run_of(record) else fail mismatch()
+    if order_of(record) > count_up_to(last) or run.is_empty() { continue }
     if runs.last() is some(previous) and previous.end > run.first {
       fail Damaged { problem: "observation {run.first} is withdrawn twice" }
     }
@@ -128,17 +134,17 @@ pub fn Withdrawals.hidden(self, pages: PageFile, last: Withdrawal?) -> Hidden {
 // many observations they withdrew.
 pub fn Withdrawals.verify(self, pages: PageFile, batches: [Batch]) -> Int {
   by_number = Map.of(batches, batch => (Int(batch.number), batch))
-  marks = tree.all(pages, @by_batch).sorted_by(record => serial_of(record.key))
-  if marks.last() != @last.map(last => last.record()) { fail mismatch() }
+  in_order = tree.all(pages, @by_batch).sorted_by(order_of)
+  if in_order.last() != @last.map(last => last.record()) { fail mismatch() }
 
-  var runs = List<Record>()
-  for index, mark in marks {
-    batch = by_number.get(address_of(mark.key)) else fail mismatch()
-    if serial_of(mark.key) != index + 1 { fail mismatch() }
-    runs.push(run_record(batch, index + 1))
+  var expected = List<Record>()
+  for index, record in in_order {
+    batch = by_number.get(batch_number_of(record)) else fail mismatch()
+    if order_of(record) != index + 1 { fail mismatch() }
+    expected.push(run_record(batch.run, index + 1))
   }
 
-  if tree.all(pages, @by_serial) != runs.sorted_by(record => record.key) { fail mismatch() }
+  if tree.all(pages, @by_serial) != expected.sorted_by(record => record.key) { fail mismatch() }
 
   @hidden(pages, @last).runs.sum(run => run.count())
 }
@@ -196,7 +202,7 @@ pub fn Withdrawals.followed_by(self, edit pages: PageFile, batch: Batch, id: Int
   Withdrawals {
     last: next,
     by_batch: tree.insert(edit pages, @by_batch, [next.record()]),
-    by_serial: tree.insert(edit pages, @by_serial, [run_record(batch, next.order)]),
+    by_serial: tree.insert(edit pages, @by_serial, [run_record(batch.run, next.order)]),
   }
 }
 
@@ -204,18 +210,28 @@ pub fn Withdrawals.followed_by(self, edit pages: PageFile, batch: Batch, id: Int
 pub fn Withdrawals.check_next(self, pages: PageFile, batch: Batch) {
   next = @next(batch, 0)  // The id is in no key, so any will do.
   tree.check_insert(pages, @by_batch, [next.record()])
-  tree.check_insert(pages, @by_serial, [run_record(batch, next.order)])
+  tree.check_insert(pages, @by_serial, [run_record(batch.run, next.order)])
 }
 
-// The trees' pages are laid out for observations. The order keeps each key unique, since an empty
-// batch's run starts where the next one does.
 fn Withdrawal.record(self) -> Record {
   Record { key: key_of(@batch, @order), time: @id, signal: 0 }
 }
 
-fn run_record(batch: Batch, order: Serial) -> Record {
-  Record { key: key_of(batch.run.first, order), time: batch.run.end, signal: 0 }
+// Takes a record of `by_batch`.
+fn batch_number_of(record: Record) -> Int { address_of(record.key) }
+
+// The order keeps each key unique, since an empty batch's run starts where the next one does.
+fn run_record(run: Run, order: Serial) -> Record {
+  Record { key: key_of(run.first, order), time: run.end, signal: 0 }
 }
+
+// Takes a record of `by_serial`.
+fn run_of(record: Record) -> Run? {
+  Run { first: address_of(record.key), end: try Serial.of(record.time) }
+}
+
+// Takes a record of either tree.
+fn order_of(record: Record) -> Serial { serial_of(record.key) }
 
 spec fn any_has(runs: [Run], serial: Int) -> Bool {
   any run in runs { run.spans(serial) }
