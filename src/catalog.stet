@@ -105,7 +105,7 @@ pub fn Catalog.numbered(self, pages: PageFile, number: BatchNumber) -> Batch? {
 
   claim if succeeds and result is some(batch) { batch.number == number }
   claim every image: Image {
-    if succeeds and pages.reads_as(image) and result is some(batch) { @has_run_of(image, batch) }
+    if succeeds and pages.reads_as(image) and result is some(batch) { @has_entry(image, batch) }
   }
 
   records = tree.under(pages, @batches, number)
@@ -123,10 +123,6 @@ pub fn Catalog.named(self, pages: PageFile, name: Name) -> Batch? {
   }
 
   claim if succeeds and result is some(batch) { batch.name == name and @names is not none }
-  claim every image: Image {
-    if succeeds and pages.reads_as(image) and result is some(batch) { @has_run_of(image, batch) }
-  }
-
   claim every image: Image {
     if succeeds and pages.reads_as(image) and result is some(batch) { @has_entry(image, batch) }
   }

@@ -239,7 +239,7 @@ pub fn withdraw(path: Path, which: NumberOrName) -> Receipt {
   claim before commit_withdrawal(_, base, pages, batch) {
     is_meant(batch, which) and every image: Image {
       if pages.reads_as(image) {
-        base.catalog.has_run_of(image, batch) and not base.withdrawals.lists(image, batch.number)
+        base.catalog.has_entry(image, batch) and not base.withdrawals.lists(image, batch.number)
       }
     }
   }
