@@ -203,7 +203,9 @@ pub fn has_all(pages: PageFile, root: Link?, records: [Record], up_to: Key = key
   for at, record in records {
     invariant every image: Image {
       every stored: Record {
-        if pages.reads_as(image) and (at == 0 or stored.key > records[at - 1].key) {
+        if pages.reads_as(image)
+            and stored.key <= up_to
+            and (at == 0 or stored.key > records[at - 1].key) {
           walk.has_left(image, stored) == image.tree_holds(root, stored)
         }
       }
