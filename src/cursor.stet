@@ -7,27 +7,21 @@ import ./keys { Key, Prefix, Run, Serial, serial_of }
 import ./withdrawals { Withdrawal }
 
 pub data Cursor {
+  position: Position,
+  only: Run? = none,  // the serial numbers of the batch that was asked for, if one was
+}
+
+// The keys that a scan has yet to reach, and the state of the store when it began.
+pub data Position {
   store_id: u64,
   first: Key,
   last: Key,
   horizon: Serial,  // observations from this serial number on came after the scan began
   last_batch: BatchId? = none,  // the one that ended at the horizon, unless it had no id
   last_withdrawal: Withdrawal? = none,  // any after this one came after the scan began
-  only: Run? = none,  // the serial numbers of the batch that was asked for, if one was
 }
 
-// A token begins with this. Any run follows it, so that a token with none is spelled as it was
-// before there were runs, and an earlier version refuses one that it would get wrong.
-data Common {
-  store_id: u64,
-  first: Key,
-  last: Key,
-  horizon: Serial,
-  last_batch: BatchId? = none,
-  last_withdrawal: Withdrawal? = none,
-}
-
-Common is Bytes { is_saved = true }
+Position is Bytes { is_saved = true }
 
 // Begins a scan of a store that holds this many observations.
 pub fn begin(
@@ -41,7 +35,7 @@ pub fn begin(
     result.wants(key) == (prefix.covers(key) and serial_of(key) < observations)
   }
 
-  Cursor {
+  position = Position {
     store_id,
     first: prefix.first,
     last: prefix.last(),
@@ -49,13 +43,15 @@ pub fn begin(
     last_batch,
     last_withdrawal,
   }
+
+  Cursor { position }
 }
 
 // Says whether the key is left to the scan, which passes it on unless it had been withdrawn.
 pub fn Cursor.wants(self, key: Key) -> Bool {
   serial = serial_of(key)
-  @first <= key <= @last
-    and serial < @horizon
+  @position.first <= key <= @position.last
+    and serial < @position.horizon
     and (@only is none or (@only is some(run) and run.has(serial)))
 }
 
@@ -77,7 +73,7 @@ pub fn Cursor.stopped_at(self, next: Key) -> Cursor {
   require @wants(next)
   claim every key: Key { result.wants(key) == (@wants(key) and key >= next) }
 
-  Cursor { ..self, first: next }
+  Cursor { ..self, position: Position { ..@position, first: next } }
 }
 
 // A scan stops after `taken` of its keys, and is resumed once the store also has `added`. The two
@@ -94,18 +90,19 @@ pub proof fn resuming_neither_skips_nor_repeats(
     every j in 0..i { wanted[j] < wanted[i] }
   }
 
-  require every key in added { serial_of(key) >= cursor.horizon }
+  require every key in added { serial_of(key) >= cursor.position.horizon }
 
   spec resumed = cursor.stopped_at(wanted[taken])
   claim every i in 0..wanted.size { resumed.wants(wanted[i]) == (i >= taken) }
   claim every key in added { not resumed.wants(key) }
 }
 
-// Returns the cursor as one word, for the user to save.
+// Returns the cursor as one word, for the user to save. Any run follows the position, so that a
+// token with none is spelled as it was before there were runs, and an earlier version refuses one
+// that it would get wrong.
 pub fn Cursor.token(self) -> Text {
-  Cursor { store_id, first, last, horizon, last_batch, last_withdrawal, only } = self
-  var payload = bytes.encode(Common { store_id, first, last, horizon, last_batch, last_withdrawal })
-  if only is some(run) { payload.append(bytes.encode(run)) }
+  var payload = bytes.encode(@position)
+  if @only is some(run) { payload.append(bytes.encode(run)) }
   codec.hex(checksummed.wrap(payload))
 }
 
@@ -113,10 +110,9 @@ pub fn from_token(token: [u8]) -> Cursor? {
   wrapped = try codec.from_hex(token)
   payload = try checksummed.unwrap(wrapped)
   var at = 0
-  Common { store_id, first, last, horizon, last_batch, last_withdrawal } =
-    try bytes.try_decode_at<Common>(payload, edit at)
+  position = try bytes.try_decode_at<Position>(payload, edit at)
   only: Run? = if at == payload.size { none } else { try bytes.try_decode<Run>(payload[at..]) }
-  Cursor { store_id, first, last, horizon, last_batch, last_withdrawal, only }
+  Cursor { position, only }
 }
 
 pub proof fn a_token_reads_back(cursor: Cursor) { claim from_token(cursor.token()) == cursor }

@@ -356,8 +356,9 @@ pub fn Snapshot.begin(self, prefix: Prefix) -> Cursor {
   }
 
   // The cursor names this state, by its count, its last batch and its last withdrawal.
-  claim result.horizon == @head.observations and result.last_batch == @head.history.last
-  claim result.last_withdrawal == @head.withdrawals.last
+  claim result.position.horizon == @head.observations
+    and result.position.last_batch == @head.history.last
+  claim result.position.last_withdrawal == @head.withdrawals.last
   claim every image: Image {
     @is_source_of(result)
       and has_batches_of(@head, image, result)
@@ -406,20 +407,22 @@ pub fn Snapshot.begin_in(self, prefix: Prefix, which: NumberOrName) -> Cursor {
 }
 
 spec fn Snapshot.is_source_of(self, begun: Cursor) -> Bool {
-  begun.store_id == @head.store_id and begun.horizon <= @head.observations
+  begun.position.store_id == @head.store_id and begun.position.horizon <= @head.observations
 }
 
 spec fn has_batches_of(state: Head, image: Image, begun: Cursor) -> Bool {
-  state.history.passed_through(image, state.observations, begun.horizon, begun.last_batch)
+  state.history.passed_through(
+    image, state.observations, begun.position.horizon, begun.position.last_batch,
+  )
 }
 
 spec fn has_withdrawals_of(state: Head, image: Image, begun: Cursor) -> Bool {
-  state.withdrawals.passed_through(image, begun.last_withdrawal)
+  state.withdrawals.passed_through(image, begun.position.last_withdrawal)
 }
 
 // Says whether the record had been withdrawn when the scan began.
 spec fn is_hidden(state: Head, image: Image, begun: Cursor, record: Record) -> Bool {
-  state.withdrawals.hides(image, begun.last_withdrawal, keys.serial_of(record.key))
+  state.withdrawals.hides(image, begun.position.last_withdrawal, keys.serial_of(record.key))
 }
 
 // Passes on the cursor's observations in address order, and stops after `limit` if there is one.
@@ -445,7 +448,9 @@ pub fn Snapshot.scan<E>(
 
   // The cursor that it returns wants none of those, and all the rest from where it stopped.
   claim if succeeds and result is some(rest) {
-    every key: keys.Key { rest.wants(key) == (from.wants(key) and key >= rest.first) }
+    every key: keys.Key {
+      rest.wants(key) == (from.wants(key) and key >= rest.position.first)
+    }
   }
 
   claim if succeeds and result is some(rest) {
@@ -505,9 +510,9 @@ pub fn Snapshot.scan<E>(
   }
 
   claim if succeeds and result is some(rest) {
-    rest.horizon == from.horizon
-      and rest.last_batch == from.last_batch
-      and rest.last_withdrawal == from.last_withdrawal
+    rest.position.horizon == from.position.horizon
+      and rest.position.last_batch == from.position.last_batch
+      and rest.position.last_withdrawal == from.position.last_withdrawal
   }
 
   // It gives no cursor for withdrawn records alone.
@@ -525,20 +530,22 @@ pub fn Snapshot.scan<E>(
   claim if succeeds and result is not none { emit_record.calls.size == limit }
   claim if succeeds and limit is some(most) { emit_record.calls.size <= most }
 
-  if from.store_id != @head.store_id { fail WrongCursor.other_store }
-  if from.horizon > @head.observations { fail WrongCursor.later_state }
-  if not @head.history.includes(@pages, @head.observations, from.horizon, from.last_batch) {
+  if from.position.store_id != @head.store_id { fail WrongCursor.other_store }
+  if from.position.horizon > @head.observations { fail WrongCursor.later_state }
+  if not @head.history.includes(
+    @pages, @head.observations, from.position.horizon, from.position.last_batch,
+  ) {
     fail WrongCursor.lost_batches
   }
 
-  if not @head.withdrawals.includes(@pages, from.last_withdrawal) {
+  if not @head.withdrawals.includes(@pages, from.position.last_withdrawal) {
     fail WrongCursor.lost_withdrawal
   }
 
-  hidden = @head.withdrawals.hidden(@pages, from.last_withdrawal)
+  hidden = @head.withdrawals.hidden(@pages, from.position.last_withdrawal)
   if from.only is some(run) and run.is_empty() { return none }
 
-  var walk = tree.Walk.new(@head.root, from.first, from.last), emitted = 0
+  var walk = tree.Walk.new(@head.root, from.position.first, from.position.last), emitted = 0
   while walk.next(@pages) is some(record) {
     invariant every emit_record(earlier, _) returned _ { walk.is_past(earlier.key) }
     invariant emit_record.calls.size == emitted and if limit is some(most) { emitted <= most }
@@ -806,7 +813,7 @@ fn commit(
       every record: Record {
         if succeeds
             and pages.ends_as(image)
-            and begun.horizon <= base.observations
+            and begun.position.horizon <= base.observations
             and begun.wants(record.key) {
           image.tree_holds(result.root, record) == image.tree_holds(base.root, record)
         }
@@ -820,7 +827,8 @@ fn commit(
       if succeeds and pages.ends_as(image) {
         has_batches_of(result, image, begun)
           == (has_batches_of(base, image, begun)
-            or (begun.horizon == result.observations and begun.last_batch == result.history.last))
+            or (begun.position.horizon == result.observations
+              and begun.position.last_batch == result.history.last))
       }
     }
   }

@@ -794,7 +794,7 @@ test "damage to the history is reported by a check, and harms no cursor and no s
       continue
     }
 
-    expect found == matching(numbered(0, from.horizon), 0, 0)
+    expect found == matching(numbered(0, from.position.horizon), 0, 0)
   }
 
   for time in 20..24 {
