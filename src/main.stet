@@ -16,21 +16,27 @@ const byte_order_mark = "\u{feff}"
 // Indexes wireless signal observations by hardware address.
 // With --batch BATCH, lookup and scan print only what that batch added.
 type Command =
-  | add(store: cli.File, file: cli.File?, Naming)  // commit a batch of ADDRESS TIME SIGNAL lines
-  | withdraw(store: cli.File, batch: Text)         // leave a batch out of later scans, for good
-  | lookup(store: cli.File, address: Text, Query)  // print one address's observations
-  | scan(store: cli.File, prefix: Text?, Query)    // print those under aa:bb, aa:c0/10 or bits:101
-  | resume(store: cli.File, cursor: Text, Paging)  // go on from where a --limit stopped
-  | batches(store: cli.File)                       // list the batches
-  | check(store: cli.File)                         // verify every page, and print the store's size
+  // commit a batch of ADDRESS TIME SIGNAL lines
+  | add(store: cli.File, file: cli.File?, Naming)
+  // leave a batch out of later scans, for good
+  | withdraw(store: cli.File, batch: Text)
+  // print one address's observations
+  | lookup(store: cli.File, address: Text, Filter, Paging)
+  // print those under aa:bb, aa:c0/10 or bits:101
+  | scan(store: cli.File, prefix: Text?, Filter, Paging)
+  // go on from where a --limit stopped
+  | resume(store: cli.File, cursor: Text, Paging)
+  // list the batches
+  | batches(store: cli.File)
+  // verify every page, and print the store's size
+  | check(store: cli.File)
 
 data Naming {
   name: Text?,  // name the batch, so that adding it again stores nothing
 }
 
-data Query {
+data Filter {
   batch: Text?,  // print only what the batch with this number or name added
-  limit: Size?,  // stop after N observations, and print a cursor if there are more
 }
 
 data Paging {
@@ -39,7 +45,7 @@ data Paging {
 
 Command is cli.Cli
 Naming is cli.Cli { name as "--name NAME" }
-Query is cli.Cli { batch as "--batch BATCH", limit as "-n --limit N" }
+Filter is cli.Cli { batch as "--batch BATCH" }
 Paging is cli.Cli { limit as "-n --limit N" }
 
 type BadInput { message: LogLine }
@@ -80,8 +86,10 @@ fn run(command: Command) {
     :add(folder, file, naming) =>
       add(folder.path(), file?.path(), naming.name.map(name => read_name(name)))
     :withdraw(folder, batch) => withdraw(folder.path(), read_number_or_name(batch))
-    :lookup(folder, address, query) => scan(folder.path(), read_address(address), query)
-    :scan(folder, prefix, query) => scan(folder.path(), read_prefix(prefix else "bits:"), query)
+    :lookup(folder, address, filter, paging) =>
+      scan(folder.path(), read_address(address), filter, paging)
+    :scan(folder, prefix, filter, paging) =>
+      scan(folder.path(), read_prefix(prefix else "bits:"), filter, paging)
     :resume(folder, token, paging) => resume(folder.path(), read_cursor(token), paging)
     :batches(folder) => list_batches(folder.path())
     :check(folder) => check(folder.path())
@@ -168,11 +176,11 @@ fn read_cursor(token: Str) -> Cursor {
   cursor.from_token(token) else fail BadInput { message: "the cursor is mistyped or incomplete" }
 }
 
-fn scan(folder: Path, prefix: Prefix, query: Query) {
+fn scan(folder: Path, prefix: Prefix, filter: Filter, paging: Paging) {
   // A scan keeps to one batch if, and only if, one was asked for.
-  claim before print_scan(_, from, _) { (from.only is none) == (query.batch is none) }
+  claim before print_scan(_, from, _) { (from.only is none) == (filter.batch is none) }
 
-  batch = query.batch.map(text => read_number_or_name(text))
+  batch = filter.batch.map(text => read_number_or_name(text))
   snapshot = store.open(folder)
   from = if batch is some(which) {
     snapshot.begin_in(prefix, which)
@@ -180,7 +188,7 @@ fn scan(folder: Path, prefix: Prefix, query: Query) {
     snapshot.begin(prefix)
   }
 
-  print_scan(snapshot, from, query.limit)
+  print_scan(snapshot, from, paging.limit)
 }
 
 fn resume(folder: Path, from: Cursor, paging: Paging) {
