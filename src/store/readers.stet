@@ -1,0 +1,288 @@
+// Reading the store as of one commit: scans, and the list of batches.
+part of store
+
+// The store as of one commit. Batches that are added or withdrawn later don't change it.
+pub type Snapshot { folder: io.Folder, head: Head, pages: PageFile }
+
+pub fn open(path: Path) -> Snapshot {
+  // The lock comes before the head is read, or a writer could reuse that head's pages in between.
+  claim before read_head(_) { io.File.lock returned _ }
+  claim if succeeds {
+    last read_head returned saved
+      and saved == result.head
+      and result.pages.page_size == result.head.page_size
+  }
+
+  folder = io.Folder.open_to_read(path) catch io.Error { reason: :missing, .. } { fail NoStore {} }
+
+  // This is asked first because a new store creates its file of pages before its head.
+  has_head = folder.exists("head")
+  file = folder.open("pages") catch io.Error { reason: :missing, .. } {
+    if has_head { fail missing_pages() }
+    fail NoStore {}
+  }
+
+  file.lock(shared: true)
+  saved = read_head(folder) else fail NoStore {}
+  if saved.batches == 0 { fail NoStore {} }  // Its first batch didn't commit.
+
+  check_size(file, saved)
+  pages = PageFile.new(take file, saved.page_size, saved.page_count)
+  Snapshot { folder, head: saved, pages }
+}
+
+// Returns the batches by number, apart from any that earlier versions added.
+pub fn Snapshot.batches(self) -> List<Batch> { @head.catalog.list(@pages) }
+
+pub fn Snapshot.withdrawn_batches(self) -> Set<Int> { @head.withdrawals.batch_numbers(@pages) }
+
+// Returns a cursor for the observations that are here now and whose addresses have this prefix.
+pub fn Snapshot.begin(self, prefix: Prefix) -> Cursor {
+  claim every key: keys.Key {
+    result.wants(key) == (prefix.covers(key) and keys.serial_of(key) < @head.observations)
+  }
+
+  // The cursor names this state, by its count, its last batch and its last withdrawal.
+  claim result.position.horizon == @head.observations
+    and result.position.last_batch == @head.history.last
+  claim result.position.last_withdrawal == @head.withdrawals.last
+  claim every image: Image {
+    @is_source_of(result)
+      and has_batches_of(@head, image, result)
+      and has_withdrawals_of(@head, image, result)
+  }
+
+  cursor.begin(
+    @head.store_id, prefix, @head.observations, @head.history.last, @head.withdrawals.last,
+  )
+}
+
+// The same, for just the observations that one batch added. It refuses one that was withdrawn.
+pub fn Snapshot.begin_in(self, prefix: Prefix, which: NumberOrName) -> Cursor {
+  // It wants all of the prefix's keys in the run of the batch that's meant, and no others.
+  claim every image: Image {
+    if succeeds and @pages.reads_as(image) {
+      last find_batch returned batch
+        and is_meant(batch, which)
+        and @head.catalog.has_entry(image, batch)
+        and result.only == batch.run
+        and every key: keys.Key {
+          result.wants(key)
+            == (prefix.covers(key)
+              and batch.run.spans(keys.serial_of(key))
+              and keys.serial_of(key) < @head.observations)
+        }
+    }
+  }
+
+  // No withdrawn batch passes for one with nothing to show, and no kept one is called withdrawn.
+  claim every image: Image {
+    if (succeeds or fails WrongBatch(:withdrawn)) and @pages.reads_as(image) {
+      last find_batch returned batch
+        and is_meant(batch, which)
+        and succeeds == (not @head.withdrawals.lists(image, batch.number))
+    }
+  }
+
+  // It names this state as any cursor does, so a later withdrawal doesn't affect it.
+  claim if succeeds { Cursor { ..result, only: none } == @begin(prefix) }
+
+  found = find_batch(@head, @pages, which)
+  if @head.withdrawals.has_batch(@pages, found.number) { fail WrongBatch.withdrawn }
+
+  Cursor { ..@begin(prefix), only: found.run }
+}
+
+spec fn Snapshot.is_source_of(self, begun: Cursor) -> Bool {
+  begun.position.store_id == @head.store_id and begun.position.horizon <= @head.observations
+}
+
+spec fn has_batches_of(state: Head, image: Image, begun: Cursor) -> Bool {
+  state.history.passed_through(
+    image, state.observations, begun.position.horizon, begun.position.last_batch,
+  )
+}
+
+spec fn has_withdrawals_of(state: Head, image: Image, begun: Cursor) -> Bool {
+  state.withdrawals.passed_through(image, begun.position.last_withdrawal)
+}
+
+// Says whether the record had been withdrawn when the scan began.
+spec fn is_hidden(state: Head, image: Image, begun: Cursor, record: Record) -> Bool {
+  state.withdrawals.hides(image, begun.position.last_withdrawal, keys.serial_of(record.key))
+}
+
+// Passes on the cursor's observations in address order, and stops after `limit` if there is one.
+// Returns a cursor for the rest, or none if there are no more.
+pub fn Snapshot.scan<E>(
+  self,
+  from: Cursor,
+  limit: Size?,
+  emit: fn(Observation) fails E,
+) -> Cursor? {
+  // It passes on only what the cursor wants, in ascending order, and so nothing twice.
+  claim before emit_record(record, _) {
+    from.wants(record.key) and every emit_record(earlier, _) returned _ { earlier.key < record.key }
+  }
+
+  // A scan of one batch passes on nothing from outside its run, and nor will the cursor for the
+  // rest.
+  claim before emit_record(record, _) {
+    if from.only is some(run) { run.spans(keys.serial_of(record.key)) }
+  }
+
+  claim if succeeds and result is some(rest) { rest.only == from.only }
+
+  // The cursor that it returns wants none of those, and all the rest from where it stopped.
+  claim if succeeds and result is some(rest) {
+    every key: keys.Key {
+      rest.wants(key) == (from.wants(key) and key >= rest.position.first)
+    }
+  }
+
+  claim if succeeds and result is some(rest) {
+    every emit_record(earlier, _) returned _ { not rest.wants(earlier.key) }
+  }
+
+  // It makes nothing up, and passes on nothing that had been withdrawn when the scan began. Each
+  // other stored record that's wanted is passed on or left to that cursor.
+  claim before emit_record(record, _) {
+    every image: Image {
+      if @pages.reads_as(image) {
+        image.tree_holds(@head.root, record) and not is_hidden(@head, image, from, record)
+      }
+    }
+  }
+
+  claim every image: Image {
+    every record: Record {
+      if succeeds
+          and @pages.reads_as(image)
+          and image.tree_holds(@head.root, record)
+          and from.wants(record.key)
+          and not is_hidden(@head, image, from, record) {
+        emit_record(record) returned _ or (result is some(rest) and rest.wants(record.key))
+      }
+    }
+  }
+
+  // It answers only a cursor that this store could have given, and gives one that it would take.
+  claim before emit_record(_, _) { @is_source_of(from) }
+  claim if succeeds {
+    @is_source_of(from) and if result is some(rest) { @is_source_of(rest) }
+  }
+
+  // It answers only if this store has the batch and the withdrawal that the scan began with, and
+  // refuses only if not.
+  claim before emit_record(_, _) {
+    every image: Image {
+      if @pages.reads_as(image) {
+        has_batches_of(@head, image, from) and has_withdrawals_of(@head, image, from)
+      }
+    }
+  }
+
+  claim every image: Image {
+    if succeeds and @pages.reads_as(image) {
+      has_batches_of(@head, image, from) and has_withdrawals_of(@head, image, from)
+    }
+  }
+
+  claim every image: Image {
+    if fails WrongCursor(_) and not emit_record called and @pages.reads_as(image) {
+      not (@is_source_of(from)
+        and has_batches_of(@head, image, from)
+        and has_withdrawals_of(@head, image, from))
+    }
+  }
+
+  claim if succeeds and result is some(rest) {
+    rest.position.horizon == from.position.horizon
+      and rest.position.last_batch == from.position.last_batch
+      and rest.position.last_withdrawal == from.position.last_withdrawal
+  }
+
+  // It gives no cursor for withdrawn records alone.
+  claim every image: Image {
+    if succeeds and @pages.reads_as(image) and result is some(rest) {
+      any record: Record {
+        image.tree_holds(@head.root, record)
+          and rest.wants(record.key)
+          and not is_hidden(@head, image, from, record)
+      }
+    }
+  }
+
+  // It stops early only at its limit, and never goes past it.
+  claim if succeeds and result is not none { emit_record.calls.size == limit }
+  claim if succeeds and limit is some(most) { emit_record.calls.size <= most }
+
+  if from.position.store_id != @head.store_id { fail WrongCursor.other_store }
+  if from.position.horizon > @head.observations { fail WrongCursor.later_state }
+  if not @head.history.includes(
+    @pages, @head.observations, from.position.horizon, from.position.last_batch,
+  ) {
+    fail WrongCursor.lost_batches
+  }
+
+  if not @head.withdrawals.includes(@pages, from.position.last_withdrawal) {
+    fail WrongCursor.lost_withdrawal
+  }
+
+  hidden = @head.withdrawals.hidden(@pages, from.position.last_withdrawal)
+  if from.only is some(run) and run.is_empty() { return none }
+
+  var walk = tree.Walk.new(@head.root, from.position.first, from.position.last), emitted = 0
+  while walk.next(@pages) is some(record) {
+    invariant every emit_record(earlier, _) returned _ { walk.is_past(earlier.key) }
+    invariant emit_record.calls.size == emitted and if limit is some(most) { emitted <= most }
+    invariant every image: Image {
+      every stored: Record {
+        if @pages.reads_as(image) and walk.has_left(image, stored) {
+          image.tree_holds(@head.root, stored)
+        }
+      }
+    }
+
+    invariant every image: Image {
+      every stored: Record {
+        if @pages.reads_as(image)
+            and image.tree_holds(@head.root, stored)
+            and from.wants(stored.key)
+            and not hidden.has(keys.serial_of(stored.key)) {
+          emit_record(stored) returned _ or walk.has_left(image, stored)
+        }
+      }
+    }
+
+    if not from.wants(record.key) {
+      walk.skip_to(from.skip_from(record.key))
+      continue
+    }
+
+    if hidden.until(keys.serial_of(record.key)) is some(end) {
+      // A faulty radio may have reported this one address millions of times.
+      walk.skip_to(keys.key_of(keys.address_of(record.key), end))
+      continue
+    }
+
+    if emitted == limit {
+      // The cursor counts on this head, whose writer may have died before it was durable.
+      @folder.sync()
+      return from.stopped_at(record.key)
+    }
+
+    emit_record(record, emit)
+    emitted += 1
+  }
+
+  none
+}
+
+fn emit_record<E>(record: Record, emit: fn(Observation) fails E) {
+  emit(Observation {
+    address: keys.address_of(record.key),
+    time: record.time,
+    signal: record.signal,
+  })
+}
