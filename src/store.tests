@@ -475,6 +475,22 @@ test "a store whose file of pages is gone is damaged" {
   expect add("s", []) fails Damaged { problem: "the file of pages is missing" }
 }
 
+// Earlier versions wrote no page for an empty batch.
+test "only an add goes on without a file of pages, and only if the head counts none" {
+  batches = each(0, 1)
+  io.make_folders("s")
+  save_head(store_folder(), Head { store_id: 1, page_size: 68, batches })
+  expect open("s") fails Damaged { problem: "the file of pages is missing" }
+  if batches == 0 {
+    expect withdraw("s", :number(1)) fails NoStore {}
+  } else {
+    expect withdraw("s", :number(1)) fails Damaged { problem: "the file of pages is missing" }
+  }
+
+  expect not io.exists("s/pages")
+  expect add("s", numbered(0, 3)).batch == batches + 1
+}
+
 fn pages_under(roots: [Link]) -> List<Int> {
   is_live = tree.live_pages(open("s").pages, roots)
   List.filled_by(is_live.size, page => page).filter(page => is_live[page])

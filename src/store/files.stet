@@ -23,6 +23,14 @@ fn read_head(folder: io.Folder) -> Head? {
   head.decode(saved) else fail Damaged { problem: "the head can't be decoded" }
 }
 
+// A store that's been created doesn't count as one until its first batch commits.
+fn read_committed_head(folder: io.Folder) -> Head {
+  saved = read_head(folder) else fail NoStore {}
+  if saved.batches == 0 { fail NoStore {} }
+
+  saved
+}
+
 fn save_head(folder: io.Folder, next: Head) {
   claim before io.Folder.save(data: saved) { saved == next.encode() }
 
@@ -37,7 +45,7 @@ fn open_to_add(folder: io.Folder, new_page_size: PageSize) -> (Head, PageFile) {
   base = saved else Head { store_id: Random.bytes(8).load_le64(0), page_size: new_page_size }
 
   // Opening it would create it.
-  if base.page_count > 0 and not folder.exists("pages") { fail missing_pages() }
+  if base.page_count > 0 { check_has_pages(folder) }
   pages = open_pages(folder, base)
   (base, pages)
 }
@@ -74,13 +82,15 @@ fn open_pages(folder: io.Folder, base: Head) -> PageFile {
   pages
 }
 
+fn check_has_pages(folder: io.Folder) {
+  if not folder.exists("pages") { fail Damaged { problem: "the file of pages is missing" } }
+}
+
 fn check_size(pages: io.File, saved: Head) {
   if pages.size() < saved.committed_bytes() {
     fail Damaged { problem: "the file of pages is cut short" }
   }
 }
-
-fn missing_pages() -> Damaged { Damaged { problem: "the file of pages is missing" } }
 
 // A page that was intact a moment ago isn't now, so the disk is failing or another program is
 // writing.

@@ -15,17 +15,12 @@ pub fn open(path: Path) -> Snapshot {
 
   folder = io.Folder.open_to_read(path) catch io.Error { reason: :missing, .. } { fail NoStore {} }
 
-  // This is asked first because a new store creates its file of pages before its head.
-  has_head = folder.exists("head")
-  file = folder.open("pages") catch io.Error { reason: :missing, .. } {
-    if has_head { fail missing_pages() }
-    fail NoStore {}
-  }
+  // The head is looked for first because a new store creates its file of pages before its head.
+  if folder.exists("head") { check_has_pages(folder) }
+  file = folder.open("pages") catch io.Error { reason: :missing, .. } { fail NoStore {} }
 
   file.lock(shared: true)
-  saved = read_head(folder) else fail NoStore {}
-  if saved.batches == 0 { fail NoStore {} }  // Its first batch didn't commit.
-
+  saved = read_committed_head(folder)
   check_size(file, saved)
   pages = PageFile.new(take file, saved.page_size, saved.page_count)
   Snapshot { folder, head: saved, pages }

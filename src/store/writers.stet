@@ -239,9 +239,8 @@ pub fn withdraw(path: Path, which: NumberOrName) -> Receipt {
 
   (folder, _writer_lock) = lock_folder(path, may_create: false)
   check_unshared(folder)
-  base = read_head(folder) else fail NoStore {}
-  if base.batches == 0 { fail NoStore {} }  // Its first batch didn't commit.
-  if not folder.exists("pages") { fail missing_pages() }
+  base = read_committed_head(folder)
+  check_has_pages(folder)
 
   pages = open_pages(folder, base)
   batch = find_batch(base, pages, which)
