@@ -535,7 +535,7 @@ test "a reader that comes during a batch doesn't wait for it, and sees none of i
 
   // The first batch reuses pages, since it found no reader. The next has to leave this one's alone.
   entry = Batch.new(3, none, 30, numbered(30, 40))
-  _ = commit(store_folder(), base, take pages, records_of(numbered(30, 40), 30), entry)
+  _ = commit(store_folder(), base, take pages, :add(entry, records_of(numbered(30, 40), 30)))
   _ = add("s", numbered(40, 50))
   expect snapshot.list() == matching(numbered(0, 30), 0, 0)
   expect open("s").list() == matching(numbered(0, 50), 0, 0)

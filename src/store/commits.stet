@@ -2,17 +2,12 @@
 // head in one atomic step. So a crash leaves the old trees or the new ones, with nothing to replay.
 part of store
 
-fn commit(
-  folder: io.Folder,
-  base: Head,
-  take pages: PageFile,
-  records: [Record],
-  entry: Batch,
-) -> Head {
-  // The entry's run has the serial numbers of this batch, and of no other.
-  proved require entry.number == base.batches + 1
-  proved require entry.run.first == base.observations and entry.count() == records.size
-  proved require every record in records { entry.run.spans(keys.serial_of(record.key)) }
+// What one commit does to the store.
+type Change = add(entry: Batch, records: List<Record>) | withdraw(Batch)
+
+// Returns the head that it saved.
+fn commit(folder: io.Folder, base: Head, take pages: PageFile, change: Change) -> Head {
+  proved require if change is :add(entry, records) { comes_next(base, entry, records) }
 
   // The head moves only after the new pages are durable, and success means that it has moved.
   claim before io.Folder.save(_, _, _, _, _) { io.File.sync returned _ }
@@ -23,20 +18,54 @@ fn commit(
   claim before io.File.write_at(_, at, written) { pages.may_write(at, written) }
   claim before io.File.write_at(_, at, _) { io.File.write_at(at: at) never returned _ }
 
-  // The head that's saved counts this batch, and is otherwise the same store's.
-  claim if succeeds {
-    save_head(next: result) returned _
-      and result.batches == base.batches + 1
-      and result.observations == base.observations + records.size
-      and result.store_id == base.store_id
-      and result.page_size == base.page_size
-      and result.withdrawals == base.withdrawals
-  }
-
   // It counts every page that there was or that was written, so the next run cuts none of them off.
   claim if succeeds { result.page_count >= pages.page_count() }
   claim if succeeds {
     every io.File.write_at(_, at, _) returned _ { at < result.page_count * pages.page_size }
+  }
+
+  // The head that's saved is `base` with this change, and no other code writes a page.
+  claim if succeeds { save_head(next: result) returned _ }
+  claim if succeeds and change is :add(entry, records) {
+    with_batch(base: base, entry: entry, records: records) returned result
+  }
+
+  claim if succeeds and change is :withdraw(batch) {
+    with_withdrawal(base: base, batch: batch) returned result
+  }
+
+  claim with_batch.calls.size + with_withdrawal.calls.size <= 1
+  claim never uses io.File.write_at except [with_batch, with_withdrawal]
+
+  next = match change {
+    :add(entry, records) => with_batch(base, edit pages, entry, records)
+    :withdraw(batch) => with_withdrawal(base, edit pages, batch)
+  }
+
+  pages.sync()
+  save_head(folder, next)
+  next
+}
+
+// Says whether the entry is for the next batch, and its run has these serial numbers and no others.
+spec fn comes_next(base: Head, entry: Batch, records: [Record]) -> Bool {
+  entry.number == base.batches + 1
+    and entry.run.first == base.observations
+    and entry.count() == records.size
+    and every record in records { entry.run.spans(keys.serial_of(record.key)) }
+}
+
+// Writes a batch's pages, and returns the head that leads to them.
+fn with_batch(base: Head, edit pages: PageFile, entry: Batch, records: [Record]) -> Head {
+  proved require comes_next(base, entry, records)
+
+  // The head counts this batch, and is otherwise the same store's.
+  claim if succeeds {
+    result.batches == base.batches + 1
+      and result.observations == base.observations + records.size
+      and result.store_id == base.store_id
+      and result.page_size == base.page_size
+      and result.withdrawals == base.withdrawals
   }
 
   // Its tree holds all that was stored, and the whole batch, and nothing else.
@@ -116,8 +145,7 @@ fn commit(
   }
 
   next_catalog = base.catalog.followed_by(edit pages, entry)
-  pages.sync()
-  next = Head {
+  Head {
     ..base,
     page_count: pages.page_count(),
     root,
@@ -126,9 +154,6 @@ fn commit(
     history: next_history,
     catalog: next_catalog,
   }
-
-  save_head(folder, next)
-  next
 }
 
 // Says whether each stored record is numbered below the head's count, as in a new store.
@@ -138,22 +163,11 @@ spec fn counts_all(state: Head, image: Image) -> Bool {
   }
 }
 
-fn commit_withdrawal(folder: io.Folder, base: Head, take pages: PageFile, batch: Batch) -> Head {
-  // It writes and syncs as `commit` does.
-  claim before io.Folder.save(_, _, _, _, _) { io.File.sync returned _ }
-  claim before io.File.write_at(_, _, _) { io.File.sync never called }
-  claim if succeeds { io.Folder.save(durable: true) returned _ }
-  claim before io.File.write_at(_, at, written) { pages.may_write(at, written) }
-  claim before io.File.write_at(_, at, _) { io.File.write_at(at: at) never returned _ }
-  claim if succeeds { result.page_count >= pages.page_count() }
+// Writes a withdrawal's pages, and returns the head that leads to them.
+fn with_withdrawal(base: Head, edit pages: PageFile, batch: Batch) -> Head {
+  // The head has the same observations, batches and names, and one more withdrawal.
   claim if succeeds {
-    every io.File.write_at(_, at, _) returned _ { at < result.page_count * pages.page_size }
-  }
-
-  // The head that's saved has the same observations, batches and names, and one more withdrawal.
-  claim if succeeds {
-    save_head(next: result) returned _
-      and result == Head { ..base, page_count: result.page_count, withdrawals: result.withdrawals }
+    result == Head { ..base, page_count: result.page_count, withdrawals: result.withdrawals }
   }
 
   // A scan that begins later leaves out all of the batch, and nothing else that it wouldn't have.
@@ -183,10 +197,7 @@ fn commit_withdrawal(folder: io.Folder, base: Head, take pages: PageFile, batch:
   }
 
   next_withdrawals = base.withdrawals.followed_by(edit pages, batch, random_id())
-  pages.sync()
-  next = Head { ..base, page_count: pages.page_count(), withdrawals: next_withdrawals }
-  save_head(folder, next)
-  next
+  Head { ..base, page_count: pages.page_count(), withdrawals: next_withdrawals }
 }
 
 fn random_id() -> Int { Int.wrap(Random.bytes(8).load_le64(0)) }

@@ -21,13 +21,13 @@ pub fn add(
 
   // The batch is committed once, on top of the head that was read under the lock.
   claim before read_head(_) { io.Folder.lock(shared: false) returned _ }
-  claim before commit(_, base, _, added, _) {
-    added.size == batch.size and every record: Record {
+  claim before commit(_, base, _, change) {
+    change is :add(_, added) and added.size == batch.size and every record: Record {
       added.has(record) == is_from_batch(record, batch, base.observations)
     }
   }
 
-  claim before commit(_, base, pages, _, _) {
+  claim before commit(_, base, pages, _) {
     pages.page_size == base.page_size
       and pages.page_count() == base.page_count
       and not commit called
@@ -36,8 +36,8 @@ pub fn add(
   }
 
   // It's listed under the name that was given, and only if no batch in that head has the name.
-  claim before commit(_, base, pages, _, entry) {
-    entry.name == name and every image: Image {
+  claim before commit(_, base, pages, change) {
+    change is :add(entry, _) and entry.name == name and every image: Image {
       every number: BatchNumber {
         if pages.reads_as(image) and name is some(wanted) {
           not base.catalog.has_name(image, number, wanted)
@@ -88,7 +88,7 @@ pub fn add(
 
   // Only the commit writes pages, and it starts with every page of the committed trees in use.
   claim never uses io.File.write_at except [commit]
-  claim before commit(_, base, pages, _, _) {
+  claim before commit(_, base, pages, _) {
     every image: Image {
       every number: u32 {
         if pages.reads_as(image) and number < base.page_count and base.uses(image, number) {
@@ -121,7 +121,7 @@ pub fn add(
   base.catalog.check_next(pages, entry)
 
   recover(folder, base, pages)
-  _ = commit(folder, base, take pages, records, entry) catch Damaged(_) {
+  _ = commit(folder, base, take pages, :add(entry, records)) catch Damaged(_) {
     fail changed_pages(folder)
   }
 
@@ -189,7 +189,7 @@ pub fn withdraw(path: Path, which: NumberOrName) -> Receipt {
 
   // Recovery cuts off no committed page, and the head that it saves is the one that was found.
   claim never uses io.File.resize except [recover]
-  claim never uses io.Folder.save except [recover, commit_withdrawal]
+  claim never uses io.Folder.save except [recover, commit]
   claim before io.File.resize(_, size) {
     last read_head returned saved and saved is some(found) and size >= found.committed_bytes()
   }
@@ -197,17 +197,17 @@ pub fn withdraw(path: Path, which: NumberOrName) -> Receipt {
   claim before recover(_, base, _) { last read_head returned saved and saved == base }
 
   // It's committed once, on top of that head, and starts with every committed page in use.
-  claim never uses io.File.write_at except [commit_withdrawal]
-  claim if succeeds and not result.is_repeat { commit_withdrawal returned _ }
-  claim before commit_withdrawal(_, base, pages, _) {
+  claim never uses io.File.write_at except [commit]
+  claim if succeeds and not result.is_repeat { commit returned _ }
+  claim before commit(_, base, pages, _) {
     pages.page_size == base.page_size
       and pages.page_count() == base.page_count
-      and not commit_withdrawal called
+      and not commit called
       and last read_head returned saved
       and saved == base
   }
 
-  claim before commit_withdrawal(_, base, pages, _) {
+  claim before commit(_, base, pages, _) {
     every image: Image {
       every number: u32 {
         if pages.reads_as(image) and number < base.page_count and base.uses(image, number) {
@@ -218,8 +218,8 @@ pub fn withdraw(path: Path, which: NumberOrName) -> Receipt {
   }
 
   // It withdraws the batch that was asked for, as the catalog has it, and no batch twice.
-  claim before commit_withdrawal(_, base, pages, batch) {
-    is_meant(batch, which) and every image: Image {
+  claim before commit(_, base, pages, change) {
+    change is :withdraw(batch) and is_meant(batch, which) and every image: Image {
       if pages.reads_as(image) {
         base.catalog.has_entry(image, batch) and not base.withdrawals.lists(image, batch.number)
       }
@@ -250,7 +250,7 @@ pub fn withdraw(path: Path, which: NumberOrName) -> Receipt {
   base.withdrawals.check_next(pages, batch)
 
   recover(folder, base, pages)
-  _ = commit_withdrawal(folder, base, take pages, batch) catch Damaged(_) {
+  _ = commit(folder, base, take pages, :withdraw(batch)) catch Damaged(_) {
     fail changed_pages(folder)
   }
 
