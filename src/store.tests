@@ -529,7 +529,8 @@ test "an open snapshot keeps its pages while batches are added, and frees them w
 test "a reader that comes during a batch doesn't wait for it, and sees none of it" {
   _ = add("s", numbered(0, 20), 68)
   _ = add("s", numbered(20, 30))
-  (base, pages) = open_to_add(store_folder(), 68)
+  base = read_committed_head(store_folder())
+  pages = open_pages(store_folder(), base, may_create: false)
   recover(store_folder(), base, pages)
   snapshot = open("s")
 

@@ -37,20 +37,8 @@ fn save_head(folder: io.Folder, next: Head) {
   folder.save("head", next.encode())
 }
 
-// Returns the committed state, and its pages with the free ones marked. It changes neither file.
-fn open_to_add(folder: io.Folder, new_page_size: PageSize) -> (Head, PageFile) {
-  claim before io.File.lock(_, _, _) { read_head returned _ }
-
-  saved = read_head(folder)
-  base = saved else Head { store_id: Random.bytes(8).load_le64(0), page_size: new_page_size }
-
-  // Opening it would create it.
-  if base.page_count > 0 { check_has_pages(folder) }
-  pages = open_pages(folder, base)
-  (base, pages)
-}
-
-fn open_pages(folder: io.Folder, base: Head) -> PageFile {
+// Returns the pages that a writer builds on, with the free ones marked. It changes neither file.
+fn open_pages(folder: io.Folder, base: Head, may_create: Bool) -> PageFile {
   // No page is freed unless, since the head was read, there has been a moment with no reader.
   claim before PageFile.reuse_all_but(_, _) { io.File.lock(shared: false) returned _ }
 
@@ -70,6 +58,8 @@ fn open_pages(folder: io.Folder, base: Head) -> PageFile {
     }
   }
 
+  // Opening the file would create it, which is right only if the head counts none of its pages.
+  if base.page_count > 0 or not may_create { check_has_pages(folder) }
   file = folder.open_to_write("pages")
   check_size(file, base)
 
