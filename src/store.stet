@@ -12,7 +12,7 @@ import file_details
 import io
 import ./batch_name { Name, NumberOrName }
 import ./catalog { Batch, BatchNumber }
-import ./cursor { Cursor }
+import ./cursor { Cursor, Position }
 import ./head { Head }
 import ./image { Image }
 import ./keys { Prefix, Serial }

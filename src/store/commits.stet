@@ -107,12 +107,11 @@ fn with_batch(base: Head, edit pages: PageFile, entry: Batch, records: [Record])
 
   // The store still takes each cursor that it did, and any other that it now takes is this batch's.
   claim every image: Image {
-    every begun: Cursor {
+    every begun: Position {
       if succeeds and pages.ends_as(image) {
         has_batches_of(result, image, begun)
           == (has_batches_of(base, image, begun)
-            or (begun.position.horizon == result.observations
-              and begun.position.last_batch == result.history.last))
+            or (begun.horizon == result.observations and begun.last_batch == result.history.last))
       }
     }
   }
@@ -183,7 +182,7 @@ fn with_withdrawal(base: Head, edit pages: PageFile, batch: Batch) -> Head {
 
   // One that has begun is still answered, and finds no more or less than it would have.
   claim every image: Image {
-    every begun: Cursor {
+    every begun: Position {
       every record: Record {
         if succeeds
             and pages.ends_as(image)

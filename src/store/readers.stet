@@ -39,13 +39,9 @@ pub fn Snapshot.begin(self, prefix: Prefix) -> Cursor {
 
   // The cursor names this state, by its count, its last batch and its last withdrawal.
   claim result.position.horizon == @head.observations
-    and result.position.last_batch == @head.history.last
+  claim result.position.last_batch == @head.history.last
   claim result.position.last_withdrawal == @head.withdrawals.last
-  claim every image: Image {
-    @is_source_of(result)
-      and has_batches_of(@head, image, result)
-      and has_withdrawals_of(@head, image, result)
-  }
+  claim every image: Image { @passed_through(image, result.position) }
 
   cursor.begin(
     @head.store_id, prefix, @head.observations, @head.history.last, @head.withdrawals.last,
@@ -88,23 +84,48 @@ pub fn Snapshot.begin_in(self, prefix: Prefix, which: NumberOrName) -> Cursor {
   Cursor { ..@begin(prefix), only: found.run }
 }
 
-spec fn Snapshot.is_source_of(self, begun: Cursor) -> Bool {
-  begun.position.store_id == @head.store_id and begun.position.horizon <= @head.observations
+// Refuses a scan that began in a state that this store was never in.
+fn Snapshot.check_position(self, begun: Position) {
+  claim if succeeds { @is_source_of(begun) }
+  claim every image: Image {
+    if (succeeds or fails WrongCursor(_)) and @pages.reads_as(image) {
+      succeeds == @passed_through(image, begun)
+    }
+  }
+
+  if begun.store_id != @head.store_id { fail WrongCursor.other_store }
+  if begun.horizon > @head.observations { fail WrongCursor.later_state }
+  if not @head.history.includes(@pages, @head.observations, begun.horizon, begun.last_batch) {
+    fail WrongCursor.lost_batches
+  }
+
+  if not @head.withdrawals.includes(@pages, begun.last_withdrawal) {
+    fail WrongCursor.lost_withdrawal
+  }
 }
 
-spec fn has_batches_of(state: Head, image: Image, begun: Cursor) -> Bool {
-  state.history.passed_through(
-    image, state.observations, begun.position.horizon, begun.position.last_batch,
-  )
+// Says whether this is the scan's store, and has the batch and the withdrawal that it began with.
+spec fn Snapshot.passed_through(self, image: Image, begun: Position) -> Bool {
+  @is_source_of(begun)
+    and has_batches_of(@head, image, begun)
+    and has_withdrawals_of(@head, image, begun)
 }
 
-spec fn has_withdrawals_of(state: Head, image: Image, begun: Cursor) -> Bool {
-  state.withdrawals.passed_through(image, begun.position.last_withdrawal)
+spec fn Snapshot.is_source_of(self, begun: Position) -> Bool {
+  begun.store_id == @head.store_id and begun.horizon <= @head.observations
+}
+
+spec fn has_batches_of(state: Head, image: Image, begun: Position) -> Bool {
+  state.history.passed_through(image, state.observations, begun.horizon, begun.last_batch)
+}
+
+spec fn has_withdrawals_of(state: Head, image: Image, begun: Position) -> Bool {
+  state.withdrawals.passed_through(image, begun.last_withdrawal)
 }
 
 // Says whether the record had been withdrawn when the scan began.
-spec fn is_hidden(state: Head, image: Image, begun: Cursor, record: Record) -> Bool {
-  state.withdrawals.hides(image, begun.position.last_withdrawal, keys.serial_of(record.key))
+spec fn is_hidden(state: Head, image: Image, begun: Position, record: Record) -> Bool {
+  state.withdrawals.hides(image, begun.last_withdrawal, keys.serial_of(record.key))
 }
 
 // Passes on the cursor's observations in address order, and stops after `limit` if there is one.
@@ -144,7 +165,7 @@ pub fn Snapshot.scan<E>(
   claim before emit_record(record, _) {
     every image: Image {
       if @pages.reads_as(image) {
-        image.tree_holds(@head.root, record) and not is_hidden(@head, image, from, record)
+        image.tree_holds(@head.root, record) and not is_hidden(@head, image, from.position, record)
       }
     }
   }
@@ -155,46 +176,35 @@ pub fn Snapshot.scan<E>(
           and @pages.reads_as(image)
           and image.tree_holds(@head.root, record)
           and from.wants(record.key)
-          and not is_hidden(@head, image, from, record) {
+          and not is_hidden(@head, image, from.position, record) {
         emit_record(record) returned _ or (result is some(rest) and rest.wants(record.key))
       }
     }
   }
 
   // It answers only a cursor that this store could have given, and gives one that it would take.
-  claim before emit_record(_, _) { @is_source_of(from) }
-  claim if succeeds {
-    @is_source_of(from) and if result is some(rest) { @is_source_of(rest) }
+  claim before emit_record(_, _) { @is_source_of(from.position) }
+  claim if succeeds { @is_source_of(from.position) }
+  claim if succeeds and result is some(rest) {
+    rest.position == Position { ..from.position, first: rest.position.first }
   }
 
   // It answers only if this store has the batch and the withdrawal that the scan began with, and
   // refuses only if not.
   claim before emit_record(_, _) {
     every image: Image {
-      if @pages.reads_as(image) {
-        has_batches_of(@head, image, from) and has_withdrawals_of(@head, image, from)
-      }
+      if @pages.reads_as(image) { @passed_through(image, from.position) }
     }
   }
 
   claim every image: Image {
-    if succeeds and @pages.reads_as(image) {
-      has_batches_of(@head, image, from) and has_withdrawals_of(@head, image, from)
-    }
+    if succeeds and @pages.reads_as(image) { @passed_through(image, from.position) }
   }
 
   claim every image: Image {
     if fails WrongCursor(_) and not emit_record called and @pages.reads_as(image) {
-      not (@is_source_of(from)
-        and has_batches_of(@head, image, from)
-        and has_withdrawals_of(@head, image, from))
+      not @passed_through(image, from.position)
     }
-  }
-
-  claim if succeeds and result is some(rest) {
-    rest.position.horizon == from.position.horizon
-      and rest.position.last_batch == from.position.last_batch
-      and rest.position.last_withdrawal == from.position.last_withdrawal
   }
 
   // It gives no cursor for withdrawn records alone.
@@ -203,7 +213,7 @@ pub fn Snapshot.scan<E>(
       any record: Record {
         image.tree_holds(@head.root, record)
           and rest.wants(record.key)
-          and not is_hidden(@head, image, from, record)
+          and not is_hidden(@head, image, from.position, record)
       }
     }
   }
@@ -212,19 +222,10 @@ pub fn Snapshot.scan<E>(
   claim if succeeds and result is not none { emit_record.calls.size == limit }
   claim if succeeds and limit is some(most) { emit_record.calls.size <= most }
 
-  if from.position.store_id != @head.store_id { fail WrongCursor.other_store }
-  if from.position.horizon > @head.observations { fail WrongCursor.later_state }
-  if not @head.history.includes(
-    @pages, @head.observations, from.position.horizon, from.position.last_batch,
-  ) {
-    fail WrongCursor.lost_batches
-  }
-
-  if not @head.withdrawals.includes(@pages, from.position.last_withdrawal) {
-    fail WrongCursor.lost_withdrawal
-  }
-
+  @check_position(from.position)
   hidden = @head.withdrawals.hidden(@pages, from.position.last_withdrawal)
+
+  // An empty batch has nothing to find, and the walk would read the whole prefix to learn that.
   if from.only is some(run) and run.is_empty() { return none }
 
   var walk = tree.Walk.new(@head.root, from.position.first, from.position.last), emitted = 0
