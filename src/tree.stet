@@ -32,6 +32,12 @@ pub fn insert(edit pages: PageFile, root: Link?, records: [Record]) -> Link? {
     if (old pages).is_used(number) { pages.is_used(number) }
   }
 
+  // It writes no page twice, and leaves each one that it wrote in use.
+  claim before io.File.write_at(_, at, _) { io.File.write_at(at: at) never returned _ }
+  claim every io.File.write_at(_, at, _) returned _ {
+    any number: u32 { at == number * pages.page_size and pages.is_used(number) }
+  }
+
   links = merge(edit pages, as_list(root), records)
   if links.is_empty() { none } else { seal(edit pages, links) }
 }

@@ -174,6 +174,8 @@ fn Request.read_base(self, folder: io.Folder) -> Head {
 }
 
 fn Request.plan(self, base: Head, pages: PageFile) -> Plan {
+  claim if succeeds and result is :commit(:add(entry, records)) { comes_next(base, entry, records) }
+
   match self {
     :add(batch, name, _) => plan_batch(base, pages, batch, name)
     :withdraw(which) => plan_withdrawal(base, pages, which)
