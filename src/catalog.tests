@@ -1,6 +1,7 @@
 import codec
 import io
 import system { FakeDisk }
+import ./samples { three_slots, two_slots }
 
 with Fs, Disk, FileInfo, FileControl = FakeDisk.new()
 
@@ -30,7 +31,7 @@ test "records that no batch would be written as are refused" {
 test "the layout of a batch is fixed" {
   batch = batch_named(7, "north-east")
   expect (batch.records() + batch.index_records()).map(
-    record => codec.hex(page.encode_leaf([record], 46)[2..24])
+    record => codec.hex(page.encode_leaf([record], two_slots)[2..24])
   )
     == [
       "000000000007" + "000000000000" + "0000000000000003" + "0000",
@@ -47,7 +48,7 @@ test "names with the same hash are told apart" {
   (one, other) = ("vrsvxkqp", "edknxurb")
   expect hash(one) == hash(other)
 
-  var pages = PageFile.new(io.open_to_write("pages"), 68, 0)
+  var pages = PageFile.new(io.open_to_write("pages"), three_slots, 0)
   first = Catalog {}.followed_by(edit pages, batch_named(1, one))
   expect first.named(pages, other) is none
 
@@ -56,7 +57,7 @@ test "names with the same hash are told apart" {
 }
 
 test "a check notices a name that's missing from the index, or that has no batch" {
-  var pages = PageFile.new(io.open_to_write("pages"), 68, 0)
+  var pages = PageFile.new(io.open_to_write("pages"), three_slots, 0)
   first = Catalog {}.followed_by(edit pages, batch_named(1, "a"))
   second = Batch { ..batch_named(2, "b"), run: Run { first: 5, end: 5 } }
   both = first.followed_by(edit pages, second)
@@ -67,7 +68,7 @@ test "a check notices a name that's missing from the index, or that has no batch
 }
 
 test "a check notices batches that skip or repeat a number or an observation" {
-  var pages = PageFile.new(io.open_to_write("pages"), 68, 0)
+  var pages = PageFile.new(io.open_to_write("pages"), three_slots, 0)
   first = Catalog {}.followed_by(edit pages, batch_named(1, none))
   expect first.verify(pages, 1, 5).size == 1
   expect first.verify(pages, 2, 5) fails Damaged { .. }

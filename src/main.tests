@@ -7,6 +7,7 @@ import server/scenarios {
 }
 import sim
 import ./head { Head }
+import ./samples { three_slots }
 
 const survey = """
   f0:9f:c2:00:00:01 1700000003 -70
@@ -375,7 +376,7 @@ test "a withdrawal that's repeated or refused changes nothing" with scenarios {
 test "a withdrawal with no store creates nothing" with scenarios {
   scenarios.run(main, autostart: false, () => {
     io.make_folders("empty")
-    write_file("begun/head", Head { store_id: 1, page_size: 68 }.encode())
+    write_file("begun/head", Head { store_id: 1, page_size: three_slots }.encode())
     for store in ["missing", "missing/below", "empty", "begun"] {
       expect run_command("withdraw {store} {each("1", "a")}")
         == refused(1, "there's no store in that folder")
@@ -595,7 +596,7 @@ fn numbered(from: Int, to: Int) -> Text {
 // splits leaves and directories, reuses free pages and grows the file.
 fn with_small_pages(scene: fn()) {
   scenarios.run(main, autostart: false, () => {
-    write_file("s/head", Head { store_id: 1, page_size: 68 }.encode())
+    write_file("s/head", Head { store_id: 1, page_size: three_slots }.encode())
     write_file("a", numbered(8, 18))
     write_file("b", numbered(18, 22))
     expect run_command("add s", input: numbered(0, 6)).exit_code == 0

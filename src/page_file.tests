@@ -1,8 +1,9 @@
 import system { FakeDisk }
+import ./samples { three_slots }
 
 with Fs, Disk, FileInfo, FileControl = FakeDisk.new()
 
-fn empty_file() -> PageFile { PageFile.new(io.open_to_write("pages"), 68, 0) }
+fn empty_file() -> PageFile { PageFile.new(io.open_to_write("pages"), three_slots, 0) }
 
 fn records_at(addresses: [keys.Address]) -> List<Record> {
   addresses.map(address => Record { key: keys.key_of(address, 0), time: 1, signal: -40 })
@@ -18,13 +19,13 @@ test "a link has its page's prefix and height, and reads back what was written" 
     == [(47, 0), (96, 0), (46, 1)]
   expect pages.read_leaf(low) == records_at([4, 5])
   expect pages.read_directory(root) == [low, high]
-  expect Fs.files["pages"].size == 3 * 68
+  expect Fs.files["pages"].size == 3 * three_slots
 }
 
 test "a change to any byte of a page is noticed" {
   var pages = empty_file()
   link = pages.write_leaf(records_at([4, 5]))
-  at = each(0..68)
+  at = each(0..three_slots)
   pages.file.write_at(at, [Fs.files["pages"][at] ^ 0x10])
   expect pages.read_leaf(link) fails Damaged { problem: "page 0 has the wrong checksum" }
 }
@@ -45,8 +46,8 @@ test "a page with a good checksum still has to be in order, and below its link" 
   low = pages.write_leaf(records_at([4, 5]))
   high = pages.write_leaf(records_at([7]))
   root = pages.write_directory([low, high])
-  unsorted = pages.write(page.encode_leaf(records_at([5, 4]), 68), low.prefix, 0)
-  overlapping = pages.write(page.encode_directory([low, low], 68), low.prefix, 1)
+  unsorted = pages.write(page.encode_leaf(records_at([5, 4]), three_slots), low.prefix, 0)
+  overlapping = pages.write(page.encode_directory([low, low], three_slots), low.prefix, 1)
 
   expect pages.read_leaf(unsorted) fails Damaged { .. }
   expect pages.read_leaf(Link { ..low, prefix: high.prefix }) fails Damaged { .. }

@@ -14,9 +14,13 @@ pub table Middle | bits: Address {
 
 pub fn Sample.address(self) -> Address { (@high << 46) | @middle.bits | @low }
 
-// Page sizes with room for 2, 3 and 5 slots, so that a few records make a deep tree.
+// Page sizes so small that a few records make a deep tree.
+pub const two_slots = 46
+pub const three_slots = 68
+pub const five_slots = 128
+
 pub table SmallPage | bytes: Int {
-  two_slots         | 46
-  three_slots       | 68
-  five_slots        | 128
+  smallest          | two_slots
+  small             | three_slots
+  larger            | five_slots
 }

@@ -1,7 +1,7 @@
 import system { FakeDisk }
 import ./history
 import ./keys { Run }
-import ./samples { Sample, SmallPage }
+import ./samples { Sample, SmallPage, five_slots, three_slots, two_slots }
 
 with Fs, Disk, FileInfo, FileControl = FakeDisk.new()
 
@@ -96,7 +96,7 @@ test "pages whose head is lost or damaged aren't taken for an empty store" {
 }
 
 test "a file of pages that's cut short is neither read nor added to" {
-  _ = add("s", numbered(0, 9), 68)
+  _ = add("s", numbered(0, 9), three_slots)
   io.open_to_write("s/pages").resize(100)
   expect open("s") fails Damaged { problem: "the file of pages is cut short" }
   expect add("s", []) fails Damaged { problem: "the file of pages is cut short" }
@@ -141,7 +141,7 @@ test "a scan in pieces gives what was there when it began, whatever is added bet
 }
 
 test "a cursor keeps to its run of serial numbers, wherever it stops" {
-  _ = add("s", numbered(0, 30), 68)
+  _ = add("s", numbered(0, 30), three_slots)
   from = Cursor { ..open("s").begin(prefix(0, 0)), only: Run { first: 7, end: 19 } }
   var found = List<Observation>()
   token = resume(from.token(), each(0..12), edit found) else panic("the scan ended early")
@@ -152,7 +152,7 @@ test "a cursor keeps to its run of serial numbers, wherever it stops" {
 
 test "a cursor inside a run of identical observations survives the splitting of their page" {
   same = Observation { address: 6, time: 1, signal: -40 }
-  _ = add("s", List.filled(5, same), 128)
+  _ = add("s", List.filled(5, same), five_slots)
   var found = List<Observation>()
   token = resume(open("s").begin(prefix(6, 48)).token(), each(0..5), edit found)
     else panic("the scan ended early")
@@ -167,7 +167,7 @@ test "a scan reaches both ends of the address range, under any prefix and from a
   top = 0xffff_ffff_ffff
   addresses = [top, 0, top - 1, top, 1, 0, top, 0]
   added = List.filled_by(8, time => Observation { address: addresses[time], time, signal: -1 })
-  _ = add("s", added, 46)
+  _ = add("s", added, two_slots)
 
   pattern = each(0, top)
   bits = each(0, 1, 47, 48)
@@ -208,7 +208,7 @@ test "nor through those that other batches added, before or after the one that's
 }
 
 test "a scan of an empty or withdrawn batch reads no observations" {
-  _ = add("s", numbered(0, 100), 68)
+  _ = add("s", numbered(0, 100), three_slots)
   _ = add("s", [])
   _ = withdraw("s", :number(1))
 
@@ -380,7 +380,7 @@ test "a copy goes on with a cursor if it has all that the scan began with, and o
 
 // In the end, both copies have four observations and a batch 3, but not the same ones.
 test "a cursor for one batch gives no other's, on a copy that has gone its own way" {
-  var family = Family.new(68)
+  var family = Family.new(three_slots)
   for event in [Event.add(0, 2), :restore(0, 1), :add(0, 0), :add(1, 2)] { family.apply(event) }
   for event in [Event.begin_in(0, 1, 1), :begin_in(1, 0, 1), :add(0, 2)] { family.apply(event) }
 
@@ -389,7 +389,7 @@ test "a cursor for one batch gives no other's, on a copy that has gone its own w
 }
 
 test "a cursor outlasts any number of batches, and the head stays small" {
-  var family = Family.new(68)
+  var family = Family.new(three_slots)
   for batches in 0..60 {
     family.apply(:add(0, 1))
     if batches % 7 == 0 { family.apply(:begin(0, 0)) }
@@ -479,7 +479,7 @@ test "a store whose file of pages is gone is damaged" {
 test "only an add goes on without a file of pages, and only if the head counts none" {
   batches = each(0, 1)
   io.make_folders("s")
-  save_head(store_folder(), Head { store_id: 1, page_size: 68, batches })
+  save_head(store_folder(), Head { store_id: 1, page_size: three_slots, batches })
   expect open("s") fails Damaged { problem: "the file of pages is missing" }
   if batches == 0 {
     expect withdraw("s", :number(1)) fails NoStore {}
@@ -499,8 +499,8 @@ fn pages_under(roots: [Link]) -> List<Int> {
 fn history_pages() -> List<Int> { pages_under(tree.as_list(open("s").head.history.older)) }
 
 test "small batches reuse the pages that earlier ones left" {
-  _ = add("whole", numbered(0, 200), 128)
-  for time in 0..200 { _ = add("s", numbered(time, time + 1), 128) }
+  _ = add("whole", numbered(0, 200), five_slots)
+  for time in 0..200 { _ = add("s", numbered(time, time + 1), five_slots) }
 
   expect open("s").list() == matching(numbered(0, 200), 0, 0)
 
@@ -514,7 +514,7 @@ test "small batches reuse the pages that earlier ones left" {
 }
 
 test "an open snapshot keeps its pages while batches are added, and frees them when it closes" {
-  _ = add("s", numbered(0, 30), 68)
+  _ = add("s", numbered(0, 30), three_slots)
   snapshot = open("s")
   for time in 30..60 { _ = add("s", numbered(time, time + 1)) }
   expect snapshot.list() == matching(numbered(0, 30), 0, 0)
@@ -527,7 +527,7 @@ test "an open snapshot keeps its pages while batches are added, and frees them w
 }
 
 test "a reader that comes during a batch doesn't wait for it, and sees none of it" {
-  _ = add("s", numbered(0, 20), 68)
+  _ = add("s", numbered(0, 20), three_slots)
   _ = add("s", numbered(20, 30))
   base = read_committed_head(store_folder())
   pages = open_pages(store_folder(), base, may_create: false)
@@ -551,7 +551,7 @@ fn is_committed(batch: [Observation], store: Path = "s") -> Bool {
 // pages of the head before it, the power loss would bring back a tree that had been overwritten.
 test "a batch that fails, and then a power loss during the next, leave whole batches" {
   set_time_limit(120s)
-  _ = add("s", numbered(0, 6), 68)
+  _ = add("s", numbered(0, 6), three_slots)
 
   Fs.failing_changes = [each(0..26)]
   has_second = is_committed(numbered(6, 9))
@@ -569,7 +569,7 @@ test "a batch that fails, and then a power loss during the next, leave whole bat
 }
 
 test "a cursor outlasts a power loss, even if the batch before it failed at its last sync" {
-  _ = add("s", numbered(0, 6), 68)
+  _ = add("s", numbered(0, 6), three_slots)
   Fs.failing_changes = [each(0..26)]
   _ = is_committed(numbered(6, 9))
   Fs.failing_changes = []
@@ -585,7 +585,7 @@ test "a cursor outlasts a power loss, even if the batch before it failed at its 
 }
 
 test "a retry that finds the work done outlasts a power loss, though the first run failed" {
-  _ = add("s", numbered(0, 6), 68)
+  _ = add("s", numbered(0, 6), three_slots)
   is_withdrawal = each(true, false)
   change = each(0..=40)
   Fs.failing_changes = [change]
@@ -603,7 +603,7 @@ fn add_or_withdraw(is_withdrawal: Bool) -> Receipt {
 }
 
 test "a withdrawal outlasts a power loss, though its store was just moved into place" {
-  _ = add("restored", numbered(0, 6), 68)
+  _ = add("restored", numbered(0, 6), three_slots)
   io.rename("restored", "s", durable: false)
   _ = withdraw("s", :number(1))
   Disk.restart(each(0..4))
@@ -622,7 +622,7 @@ test "after a batch that fills the disk, a small one still commits" {
 // The two stores start alike and get the same room, but only "s" has a batch that fails.
 test "a batch that fails, wherever it stops, takes no room from the next" {
   set_time_limit(120s)
-  for store in ["s", "twin"] { _ = add("./{store}", numbered(0, 6), 68) }
+  for store in ["s", "twin"] { _ = add("./{store}", numbered(0, 6), three_slots) }
   room = 40 * each(0..30)
   small = numbered(6, 7)
 
@@ -639,7 +639,7 @@ test "a batch that fails, wherever it stops, takes no room from the next" {
 }
 
 test "a check notices a tree with more or fewer observations than its head counts" {
-  _ = add("s", numbered(0, 6), 68)
+  _ = add("s", numbered(0, 6), three_slots)
   snapshot = open("s")
   saved = snapshot.head
   save_head(store_folder(), Head { ..saved, observations: 7 })
@@ -649,14 +649,14 @@ test "a check notices a tree with more or fewer observations than its head count
 }
 
 test "a check notices a serial number that's used twice" {
-  _ = add("s", numbered(0, 6), 68)
+  _ = add("s", numbered(0, 6), three_slots)
   save_head(store_folder(), Head { ..open("s").head, observations: 5 })
   _ = add("s", numbered(6, 7))
   expect open("s").verify() fails Damaged { problem: "observation 5 is extra" }
 }
 
 test "a check refuses a count of observations that no memory could list" {
-  _ = add("s", numbered(0, 6), 68)
+  _ = add("s", numbered(0, 6), three_slots)
   save_head(store_folder(), Head { ..open("s").head, observations: 0xffff_ffff_ffff })
   expect open("s").verify() fails Damaged {
     problem: "the head counts more than its pages can hold",
@@ -668,7 +668,7 @@ fn verified_count() -> Int { open("s").verify().observations }
 // Makes a store of two leaves, in pages 0 and 1, and then commits a root whose second link leads to
 // this page. Every checksum on the way to that link is good.
 fn store_with_second_link_to(page: u32) {
-  _ = add("s", numbered(0, 4), 68)
+  _ = add("s", numbered(0, 4), three_slots)
   snapshot = open("s")
   saved = snapshot.head
   var pages = PageFile.new(io.open_to_write("s/pages"), saved.page_size, saved.page_count)
@@ -692,7 +692,7 @@ test "a tree that links a page twice, or past its end, fails a check and isn't a
 
 test "a damaged byte anywhere gives an error or the right answer, and a check agrees" {
   set_time_limit(120s)
-  _ = add("s", numbered(0, 7), 68)
+  _ = add("s", numbered(0, 7), three_slots)
   _ = add("s", numbered(7, 9))
   batches = open("s").batches()
   name = each("head", "pages")
@@ -740,7 +740,9 @@ fn files() -> List<(Text, List<u8>)> {
 }
 
 // The page that's past the head's count stands for a batch that was killed.
-fn leave_unfinished_page() { io.open_to_write("s/pages").add(List.filled(68, u8(7))) }
+fn leave_unfinished_page() {
+  io.open_to_write("s/pages").add(List.filled(three_slots, u8(7)))
+}
 
 // The add may commit, since it needn't meet the damage. Any other failure fails the test.
 fn expect_unchanged_if_damaged(batch: [Observation]) {
@@ -795,13 +797,13 @@ test "damage to the history is reported by a check, and harms no cursor and no s
   set_time_limit(120s)
   var cursors = List<Cursor>()
   for time in 0..each(5, 13, 14) {
-    _ = add("s", numbered(time, time + 1), 68)
+    _ = add("s", numbered(time, time + 1), three_slots)
     cursors.push(open("s").begin(prefix(0, 0)))
   }
 
   numbers = history_pages()
   expect not numbers.is_empty()
-  io.open_to_write("s/pages").write_at(numbers[each(0..numbers.size)] * 68, [0xff])
+  io.open_to_write("s/pages").write_at(numbers[each(0..numbers.size)] * three_slots, [0xff])
   expect verified_count() fails Damaged { .. }
 
   for from in cursors {
@@ -822,7 +824,10 @@ test "damage to the history is reported by a check, and harms no cursor and no s
 
 // Makes a store whose catalog and withdrawals have directories, with every other batch withdrawn.
 fn store_with_withdrawals() {
-  for number in 1..=8 { _ = add("s", numbered(number, number + 1), 68, "b{number}") }
+  for number in 1..=8 {
+    _ = add("s", numbered(number, number + 1), three_slots, "b{number}")
+  }
+
   for number in 1..=7 by 2 { _ = withdraw("s", :number(number)) }
 }
 
@@ -839,7 +844,7 @@ test "a withdrawal or a named add that meets a damaged page leaves the files as 
   var reports = 0
   for page in 0..saved.page_count {
     var damaged = copy pages
-    damaged[page * 68] ^= 0x04
+    damaged[page * three_slots] ^= 0x04
     io.open_to_write("s/pages").write_at(0, damaged)
     save_head(store_folder(), saved)
     before = files()
@@ -861,7 +866,7 @@ test "damage to any page in use is reported by a check, and brings back nothing 
   (kept, pages) = (open("s").list(), io.read("s/pages"))
   for page in pages_under(open("s").head.roots()) {
     var damaged = copy pages
-    damaged[page * 68] ^= 0x04
+    damaged[page * three_slots] ^= 0x04
     io.save("s/pages", damaged)
     expect verified_count() fails Damaged { .. }
     expect (open("s").list() catch Damaged(_) { continue }) == kept
@@ -875,7 +880,7 @@ test "a scan of one batch meets damage with an error, and doesn't take the batch
   pages = io.read("s/pages")
   for page in pages_under(open("s").head.roots()) {
     var damaged = copy pages, found = List<Observation>()
-    damaged[page * 68] ^= 0x04
+    damaged[page * three_slots] ^= 0x04
     io.save("s/pages", damaged)
     from = (open("s").begin_in(prefix(0, 0), which) catch Damaged(_) {
       continue
@@ -1052,7 +1057,7 @@ test "names, withdrawals, listings and scans agree with plain lists" (
 
 test "so do enough withdrawals, in no order, to make their trees deep" {
   set_time_limit(120s)
-  _ = add("s", [], 68)
+  _ = add("s", [], three_slots)
   var model = Model { batches: [ModelBatch { name: none, observations: [] }] }
   for number in 2..=41 {
     model.expect_add("b{number}", numbered(number, number + number % 3))

@@ -1,7 +1,7 @@
 import io
 import random
 import system { FakeDisk }
-import ./samples { Sample, SmallPage }
+import ./samples { Sample, SmallPage, three_slots, two_slots }
 
 with Fs, Disk, FileInfo, FileControl = FakeDisk.new()
 
@@ -42,7 +42,7 @@ fn Tree.shape(self) -> Text {
 }
 
 test "a full leaf splits at the first bit where its keys differ" {
-  var tree = empty_tree("pages", 68)
+  var tree = empty_tree("pages", three_slots)
   tree.add([0b100, 0b101, 0b110])
   expect tree.shape() == "46:3"
   tree.add([0b101])
@@ -50,13 +50,13 @@ test "a full leaf splits at the first bit where its keys differ" {
 }
 
 test "one address's observations split on their serial numbers" {
-  var tree = empty_tree("pages", 68)
+  var tree = empty_tree("pages", three_slots)
   tree.add([9, 9, 9, 9, 9, 9])
   expect tree.shape() == "93(95:2 95:2 95:2)"
 }
 
 test "a full directory splits at its top branch" {
-  var tree = empty_tree("pages", 68)
+  var tree = empty_tree("pages", three_slots)
   tree.add([9, 9, 9, 9, 9, 9])
   tree.add([9, 9])
   expect tree.shape() == "93(94(95:2 95:2) 94(95:2 95:2))"
@@ -79,7 +79,7 @@ test "a walk finds just the keys with a prefix, in order" (
 }
 
 test "an insert leaves the old tree as it was" (first: List<Sample>, second: List<Sample>) {
-  var tree = empty_tree("pages", 68)
+  var tree = empty_tree("pages", three_slots)
   tree.add(first.map(sample => sample.address()))
   old_root = tree.root
   before = tree.all()
@@ -100,7 +100,7 @@ test "the shape doesn't depend on how the records were batched" (
 }
 
 test "a tree that branches at every bit of the address holds them all" {
-  var tree = empty_tree("pages", 46)
+  var tree = empty_tree("pages", two_slots)
   tree.add([0, 0, 0, 0xffff_ffff_ffff])
   for bit in 0..48 { tree.add([1 << bit]) }
   expect tree.all() == tree.added.sorted_by(record => record.key)

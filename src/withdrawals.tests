@@ -1,9 +1,10 @@
 import io
 import system { FakeDisk }
+import ./samples { three_slots }
 
 with Fs, Disk, FileInfo, FileControl = FakeDisk.new()
 
-fn empty_file() -> PageFile { PageFile.new(io.open_to_write("pages"), 68, 0) }
+fn empty_file() -> PageFile { PageFile.new(io.open_to_write("pages"), three_slots, 0) }
 
 fn batch_of(number: BatchNumber, first: Serial, end: Serial) -> Batch {
   Batch { number, name: none, run: Run { first, end }, earliest: 0, latest: 0 }
