@@ -17,12 +17,12 @@ fn is_well_spelled(text: [u8]) -> Bool {
 
 fn is_letter_or_digit(byte: u8) -> Bool { byte is 'a'..='z' | 'A'..='Z' | '0'..='9' }
 
-test "these are names" {
+test "a name can have letters, digits, dots, underscores and hyphens" {
   text = each("a", "Z", "2027-01-06.north", "1.0", "1_000", "0x1", "7-", "a".repeat(64))
   expect Name.of(text) == text
 }
 
-test "these aren't" {
+test "a name can't be empty, too long or all digits, or have a character out of place" {
   text = each("", "7", "007", ".a", "_a", "-a", "a b", "a/b", "a\n", "é", "a+", "a".repeat(65))
   expect Name.of(text) is none and Name.of("9".repeat(each(19, 64))) is none
 }

@@ -14,7 +14,7 @@ test "a batch reads back as it was written" (batch: Batch) {
   expect batch_from(in_order.records()) == in_order
 }
 
-test "so does a name of each size" {
+test "a batch's name of each size reads back as it was written" {
   batch = batch_named(7, "z0123456789-._A".repeat(5)[..each(1..=64)])
   expect batch_from(batch.records()) == batch
 }

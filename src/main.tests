@@ -244,7 +244,7 @@ test "a batch that's committed doesn't look failed because its report was lost" 
   })
 }
 
-test "nor does a retry or a withdrawal" with scenarios {
+test "a retry or a withdrawal doesn't look failed because its report was lost" with scenarios {
   with_survey(() => {
     expect run_command("add s survey --name a").exit_code == 0
     for (command, done) in [
@@ -444,7 +444,7 @@ test "a scan or a lookup of one batch prints just what that batch added" with sc
   })
 }
 
-test "its cursor keeps to the batch, whatever is added or withdrawn later" with scenarios {
+test "a cursor for one batch keeps to it, whatever is added or withdrawn later" with scenarios {
   with_two_radios(() => {
     unstarted = stop_early("scan t --batch 2 -n 0", "")
     lookup = stop_early("lookup t 001a2b3c4d5e --batch north -n 1", north[0])
@@ -510,7 +510,7 @@ fn spellings(option: Str, value: Str) -> List<Text> {
   if option == "--limit" { long + ["-n {value}", "-n{value}"] } else { long }
 }
 
-test "so is each command's, repeated with any value, spelling or position" with scenarios {
+test "each command refuses a repeated option, with any value, spelling or position" with scenarios {
   set_time_limit(120s)
   with_two_radios(() => {
     token = stop_early("scan t -n 0", "")
@@ -537,7 +537,7 @@ test "so is each command's, repeated with any value, spelling or position" with 
   })
 }
 
-test "the help gives the option" with scenarios {
+test "the help gives --batch" with scenarios {
   scenarios.run(main, autostart: false, () => {
     expect run_command(each("--help", "scan --help", "lookup --help")).stdout
       .contains("--batch BATCH")
@@ -568,7 +568,7 @@ test "a cursor is refused by a backup that lacks a batch, though it's been added
   })
 }
 
-test "so is one whose scan began after a withdrawal that the backup lacks" with scenarios {
+test "a cursor is refused by a backup that lacks a withdrawal that it began with" with scenarios {
   with_survey(() => {
     expect run_command("add s", input: each("", numbered(0, 1))).exit_code == 0
     copy_store("s", "backup")
@@ -610,7 +610,7 @@ test "a batch that splits pages is all or nothing, whatever fails" with scenario
   with_small_pages(() => check_all_or_nothing("add s a", reads: ["scan s"]))
 }
 
-test "so is one that splits a page of the real size" with scenarios {
+test "a batch that splits a page of the real size is all or nothing" with scenarios {
   set_time_limit(120s)
   with_survey(() => {
     write_file("a", numbered(0, 200))
@@ -618,7 +618,7 @@ test "so is one that splits a page of the real size" with scenarios {
   })
 }
 
-test "so is one that moves ids from the head to their tree" with scenarios {
+test "a batch that moves ids from the head to their tree is all or nothing" with scenarios {
   set_time_limit(120s)
   with_small_pages(() => {
     token = stop_early("lookup s 000000000001 -n 1", numbered(1, 2))
@@ -632,12 +632,12 @@ test "so is one that moves ids from the head to their tree" with scenarios {
 }
 
 // Running it again has to leave the same state, wherever the first run stopped.
-test "so is a named batch, which is safe to retry" with scenarios {
+test "a named batch is all or nothing, and safe to retry" with scenarios {
   set_time_limit(120s)
   with_small_pages(() => check_all_or_nothing("add s b --name b", reads: ["scan s", "batches s"]))
 }
 
-test "so is a withdrawal" with scenarios {
+test "a withdrawal is all or nothing, whatever fails" with scenarios {
   set_time_limit(120s)
   with_small_pages(() => {
     expect run_command("withdraw s 2").exit_code == 0
@@ -646,7 +646,7 @@ test "so is a withdrawal" with scenarios {
   })
 }
 
-test "so is the batch that creates a store" with scenarios {
+test "the batch that creates a store is all or nothing" with scenarios {
   set_time_limit(120s)
   with_survey(() => check_all_or_nothing("add t survey", reads: ["scan t"]))
 }
@@ -705,7 +705,8 @@ test "two commands at once act as if one ran after the other" (
   })
 }
 
-test "so do writers that name or withdraw the same batch, and those who read it" with scenarios {
+test "commands that name, withdraw or read the same batch at once act as if in turn"
+    with scenarios {
   set_time_limit(120s)
   (first, second) = each(
     ("add s b --name x", "add s b --name x"),
@@ -902,7 +903,7 @@ test "whenever a store is replaced, a batch goes whole to one of the two" with s
   })
 }
 
-test "and so does a withdrawal" with scenarios {
+test "whenever a store is replaced, a withdrawal goes whole to one of the two" with scenarios {
   set_time_limit(120s)
   with_small_pages(() => {
     (withdrew, was_first) = run_while_replaced("withdraw s 1")
@@ -988,7 +989,8 @@ test "cursors that were saved in format 1 still resume where they stopped" with 
   })
 }
 
-test "they still resume after batches that have ids" with scenarios {
+test "a cursor that was saved in format 1 still resumes after batches that have ids"
+    with scenarios {
   with_saved_store(() => {
     for index in 200..203 {
       expect run_command("add s", input: saved_line(index)).exit_code == 0
@@ -1033,7 +1035,7 @@ test "batches that earlier versions added aren't listed, and later ones are" wit
   })
 }
 
-test "they can't be withdrawn, and their cursors outlast the withdrawal of later ones"
+test "an unlisted batch can't be withdrawn, and its cursors outlast a later one's withdrawal"
     with scenarios {
   with_store_with_ids(() => {
     unlisted = refused(2, "an earlier version added that batch, and didn't record its contents")
@@ -1049,7 +1051,8 @@ test "they can't be withdrawn, and their cursors outlast the withdrawal of later
   })
 }
 
-test "nor can they be scanned alone, and a later batch is scanned without them" with scenarios {
+test "an unlisted batch can't be scanned alone, and a later one is scanned without it"
+    with scenarios {
   with_store_with_ids(() => {
     unlisted = refused(2, "an earlier version added that batch, and didn't record its contents")
     expect run_command("scan s --batch 2") == unlisted

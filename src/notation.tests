@@ -10,7 +10,7 @@ test "an address is written in lower case, and read in any common form" {
     == 0x00ab_cd01_02ff
 }
 
-test "anything else isn't an address" {
+test "a misspelled address is refused" {
   expect parse_address(
     each(
       "",
@@ -57,7 +57,7 @@ test "every run of an address's bits can be written both ways" (
     == prefix(address, length)
 }
 
-test "anything else isn't a prefix" {
+test "a misspelled prefix is refused" {
   expect parse_prefix(each("", "/0", "aa/9", "aa/", "aa/-1", "a:b", "bits:2", "bits:1/1")) is none
   expect parse_prefix("bits:" + "0".repeat(49)) is none
   expect parse_prefix("0".repeat(13)) is none

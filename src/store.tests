@@ -50,7 +50,7 @@ test "a scan agrees with a plain list" (
   }
 }
 
-test "so does a scan of each batch, in two pieces" (
+test "a scan of each batch, in two pieces, agrees with a plain list" (
   size: SmallPage,
   batches: List<List<Heard>>,
   probe: Sample,
@@ -192,7 +192,7 @@ test "a lookup doesn't read through an address's withdrawn observations" {
   expect Disk.read_at.calls.size - reads_before <= 10
 }
 
-test "nor through those that other batches added, before or after the one that's asked for" {
+test "a lookup in one batch doesn't read through what earlier or later batches added" {
   flood = List.filled(2000, Observation { address: each(1, 0xffff_ffff_ffff), time: 0, signal: 0 })
   wanted = Observation { ..flood[0], time: 1 }
   _ = add("s", flood, 256)
@@ -443,7 +443,7 @@ test "all 64 bits of a store's id are random" {
   expect ones == u64.max_value() and zeros == u64.max_value()
 }
 
-test "so are those of a batch's id" {
+test "all 64 bits of a batch's id are random" {
   var ones = 0, zeros = 0
   for time in 0..40 {
     _ = add("s", numbered(time, time + 1))
@@ -455,7 +455,7 @@ test "so are those of a batch's id" {
   expect ones == -1 and zeros == -1
 }
 
-test "and those of a withdrawal's" {
+test "all 64 bits of a withdrawal's id are random" {
   var ones = 0, zeros = 0
   for number in 1..=40 {
     _ = add("s", [])
@@ -771,7 +771,7 @@ test "an add that reports damage of any kind leaves the files as they were" (
 }
 
 // A batch also reads pages whose prefixes cover none of its keys, to fill their spare room.
-test "so does one that meets a damaged page, whichever page that is" (
+test "an add that meets a damaged page leaves the files as they were, whichever page it is" (
   size: SmallPage,
   stored: List<Heard>,
   has_reader: Bool,
@@ -932,7 +932,7 @@ type Step =
 
 data ModelBatch { name: Name?, observations: List<Observation>, is_withdrawn: Bool = false }
 
-// What the ticket says of names and withdrawals. Each scan has all that it has yet to give.
+// The rules for names and withdrawals, on plain lists. Each scan has all that it has yet to give.
 data Model { batches: List<ModelBatch>, scans: List<(Text, List<Observation>)> = [] }
 
 fn Model.visible(self) -> List<Observation> {
@@ -1055,7 +1055,7 @@ test "names, withdrawals, listings and scans agree with plain lists" (
   model.expect_resumed(none)
 }
 
-test "so do enough withdrawals, in no order, to make their trees deep" {
+test "enough withdrawals to make their trees deep, in no order, agree with plain lists" {
   set_time_limit(120s)
   _ = add("s", [], three_slots)
   var model = Model { batches: [ModelBatch { name: none, observations: [] }] }
