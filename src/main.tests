@@ -668,7 +668,7 @@ test "through faults in two batches and a power loss, none is torn or lost" with
     var added = numbered(0, 8)
     if has_a { added += numbered(8, 18) }
     if has_b { added += numbered(18, 22) }
-    expect stored == printed(added.lines().sorted_by(line => line[..17]).join("\n") + "\n")
+    expect stored == scanned(added)
     expect run_command("resume s {token}") == printed(numbered(6, 7))
     expect run_command("check s").exit_code == 0
   })
@@ -678,12 +678,12 @@ test "a scan on a failing disk gives the whole answer, or a start of it and an e
     with scenarios {
   set_time_limit(120s)
   with_small_pages(() => {
-    whole = numbered(0, 8).lines().sorted_by(line => line[..17]).join("\n") + "\n"
+    whole = scanned(numbered(0, 8))
     output = simulate(() => run_command("scan s"))
-    expect whole.starts_with(output.stdout)
+    expect whole.stdout.starts_with(output.stdout)
 
     // The simulation also kills it, which gives 137.
-    expect output == printed(whole) or output.exit_code is 1 | 137
+    expect output == whole or output.exit_code is 1 | 137
   })
 }
 
@@ -881,8 +881,12 @@ fn replace_store() {
   io.rename("new", "s")
 }
 
-fn scanned(lines: Str) -> CommandResult {
-  printed(lines.lines().sorted_by(line => line[..17]).join("\n") + "\n")
+// Returns these lines in the order that a scan prints them.
+fn in_address_order(lines: [Text]) -> List<Text> { lines.sorted_by(line => line[..17]) }
+
+// What a scan prints, if these are all the lines that were added.
+fn scanned(added: Str) -> CommandResult {
+  printed(in_address_order(added.lines().map(line => "{line}\n")).join(""))
 }
 
 // So whoever holds the writers' lock while moving a store knows that no batch will follow it.
@@ -957,20 +961,19 @@ fn saved_line(index: Int) -> Text {
 }
 
 // Returns the first `count` of those lines, in the order that a scan prints them.
-fn saved_rows(count: Int) -> List<Text> {
-  List.filled_by(count, saved_line).sorted_by(line => line[..17])
-}
+fn saved_rows(count: Int) -> List<Text> { in_address_order(List.filled_by(count, saved_line)) }
 
-fn with_saved_store(scene: fn()) {
+// Runs a test's commands on a machine whose store "s" has these two files.
+fn with_saved_store(head: [u8], pages: [u8], scene: fn()) {
   scenarios.run(main, autostart: false, () => {
-    write_file("s/head", saved_head)
-    write_file("s/pages", saved_pages)
+    write_file("s/head", head)
+    write_file("s/pages", pages)
     scene()
   })
 }
 
 test "a store that was saved in format 1 still reads, and takes another batch" with scenarios {
-  with_saved_store(() => {
+  with_saved_store(saved_head, saved_pages, () => {
     expect run_command("scan s") == printed(saved_rows(200).join(""))
     expect run_command("check s")
       == printed("batches 2\nobservations 200\nlevels 2\nused-pages 3\nfree-pages 1\n")
@@ -982,7 +985,7 @@ test "a store that was saved in format 1 still reads, and takes another batch" w
 }
 
 test "cursors that were saved in format 1 still resume where they stopped" with scenarios {
-  with_saved_store(() => {
+  with_saved_store(saved_head, saved_pages, () => {
     expect run_command("resume s {saved_scan_cursor}") == printed(saved_rows(150)[70..].join(""))
     expect run_command("resume s {saved_lookup_cursor}")
       == printed(saved_line(143) + saved_line(148))
@@ -991,7 +994,7 @@ test "cursors that were saved in format 1 still resume where they stopped" with 
 
 test "a cursor that was saved in format 1 still resumes after batches that have ids"
     with scenarios {
-  with_saved_store(() => {
+  with_saved_store(saved_head, saved_pages, () => {
     for index in 200..203 {
       expect run_command("add s", input: saved_line(index)).exit_code == 0
     }
@@ -1009,16 +1012,8 @@ const pages_with_ids: [u8] = embed "golden/pages-with-ids"
 const cursor_with_id = "85fd14c090929af8bbfeff1f25ec49d42d0add71621a3c2b1a1f0600000000005e4d0a621b"
   + "ffffffff1fffffffffffffffff1fc4d8af45cf5bc41afdd5e6da"
 
-fn with_store_with_ids(scene: fn()) {
-  scenarios.run(main, autostart: false, () => {
-    write_file("s/head", head_with_ids)
-    write_file("s/pages", pages_with_ids)
-    scene()
-  })
-}
-
 test "a store and a cursor that were saved with batch ids still work" with scenarios {
-  with_store_with_ids(() => {
+  with_saved_store(head_with_ids, pages_with_ids, () => {
     expect run_command("scan s") == printed(saved_rows(15).join(""))
     expect run_command("add s", input: saved_line(15)) == printed("committed batch 3: 1 added\n")
     expect run_command("scan s") == printed(saved_rows(16).join(""))
@@ -1028,17 +1023,18 @@ test "a store and a cursor that were saved with batch ids still work" with scena
 }
 
 test "batches that earlier versions added aren't listed, and later ones are" with scenarios {
-  with_store_with_ids(() => {
+  with_saved_store(head_with_ids, pages_with_ids, () => {
     expect run_command("batches s") == printed("")
     expect run_command("add s", input: numbered(4, 7)).exit_code == 0
     expect run_command("batches s") == printed("3 - 3 4 6 kept\n")
   })
 }
 
+const unlisted = refused(2, "an earlier version added that batch, and didn't record its contents")
+
 test "an unlisted batch can't be withdrawn, and its cursors outlast a later one's withdrawal"
     with scenarios {
-  with_store_with_ids(() => {
-    unlisted = refused(2, "an earlier version added that batch, and didn't record its contents")
+  with_saved_store(head_with_ids, pages_with_ids, () => {
     files = files_of("s")
     expect run_command("withdraw s 2") == unlisted and files_of("s") == files
 
@@ -1053,8 +1049,7 @@ test "an unlisted batch can't be withdrawn, and its cursors outlast a later one'
 
 test "an unlisted batch can't be scanned alone, and a later one is scanned without it"
     with scenarios {
-  with_store_with_ids(() => {
-    unlisted = refused(2, "an earlier version added that batch, and didn't record its contents")
+  with_saved_store(head_with_ids, pages_with_ids, () => {
     expect run_command("scan s --batch 2") == unlisted
 
     expect run_command("add s", input: saved_line(0)).exit_code == 0

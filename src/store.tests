@@ -744,6 +744,26 @@ fn leave_unfinished_page() {
   io.open_to_write("s/pages").add(List.filled(three_slots, u8(7)))
 }
 
+// Calls `check` once for each of these pages, on the store as it is now but with that page damaged.
+fn with_each_damaged(numbers: [Int], check: fn()) {
+  (saved, pages) = (saved_head(), io.read("s/pages"))
+  for number in numbers {
+    var damaged = copy pages
+    damaged[number * saved.page_size] ^= 0x04
+
+    // It's written in place, so that an open reader's lock stays on the store's file.
+    io.open_to_write("s/pages").write_at(0, damaged)
+    save_head(store_folder(), saved)
+    check()
+  }
+}
+
+fn saved_head() -> Head { read_committed_head(store_folder()) }
+
+fn all_pages() -> List<Int> { List.filled_by(saved_head().page_count, number => number) }
+
+fn pages_in_use() -> List<Int> { pages_under(saved_head().roots()) }
+
 // The add may commit, since it needn't meet the damage. Any other failure fails the test.
 fn expect_unchanged_if_damaged(batch: [Observation]) {
   before = files()
@@ -774,23 +794,13 @@ test "an add that reports damage of any kind leaves the files as they were" (
 test "an add that meets a damaged page leaves the files as they were, whichever page it is" (
   size: SmallPage,
   stored: List<Heard>,
-  has_reader: Bool,
   batch: List<Heard>,
 ) {
   _ = add("s", batch_of(stored), size.bytes)
   _ = add("s", numbered(0, 4))
   leave_unfinished_page()
-  _reader: Snapshot? = if has_reader { open("s") } else { none }
-
-  snapshot = open("s")
-  (saved, pages) = (snapshot.head, io.read("s/pages"))
-  for page in 0..saved.page_count {
-    var damaged = copy pages
-    damaged[page * size.bytes] ^= 0x04
-    io.open_to_write("s/pages").write_at(0, damaged)
-    save_head(store_folder(), saved)
-    expect_unchanged_if_damaged(batch_of(batch))
-  }
+  _reader: Snapshot? = if each(true, false) { open("s") } else { none }
+  with_each_damaged(all_pages(), () => expect_unchanged_if_damaged(batch_of(batch)))
 }
 
 test "damage to the history is reported by a check, and harms no cursor and no store" {
@@ -837,16 +847,10 @@ test "a withdrawal or a named add that meets a damaged page leaves the files as 
   leave_unfinished_page()
   _reader: Snapshot? = if each(true, false) { open("s") } else { none }
 
-  saved = read_head(store_folder()) else panic("there's no store")
-  pages = io.read("s/pages")
   number = each(2, 7, 8, 9)
   is_withdrawal = each(true, false)
   var reports = 0
-  for page in 0..saved.page_count {
-    var damaged = copy pages
-    damaged[page * three_slots] ^= 0x04
-    io.open_to_write("s/pages").write_at(0, damaged)
-    save_head(store_folder(), saved)
+  with_each_damaged(all_pages(), () => {
     before = files()
     _ = (if is_withdrawal {
       withdraw("s", :name("b{min(number, 8)}"))
@@ -856,47 +860,39 @@ test "a withdrawal or a named add that meets a damaged page leaves the files as 
       if e is Damaged(_) { reports += 1 } else { expect e is NameWithdrawn(_) and number == 7 }
       expect files() == before
     }
-  }
+  })
 
   expect reports > 0
 }
 
 test "damage to any page in use is reported by a check, and brings back nothing withdrawn" {
   store_with_withdrawals()
-  (kept, pages) = (open("s").list(), io.read("s/pages"))
-  for page in pages_under(open("s").head.roots()) {
-    var damaged = copy pages
-    damaged[page * three_slots] ^= 0x04
-    io.save("s/pages", damaged)
+  kept = open("s").list()
+  with_each_damaged(pages_in_use(), () => {
     expect verified_count() fails Damaged { .. }
-    expect (open("s").list() catch Damaged(_) { continue }) == kept
-  }
+    expect (open("s").list() catch Damaged(_) { return }) == kept
+  })
 }
 
 test "a scan of one batch meets damage with an error, and doesn't take the batch for unknown" {
   store_with_withdrawals()
   number = each(3, 4)
   which = each(NumberOrName.number(number), :name("b{number}"))
-  pages = io.read("s/pages")
-  for page in pages_under(open("s").head.roots()) {
-    var damaged = copy pages, found = List<Observation>()
-    damaged[page * three_slots] ^= 0x04
-    io.save("s/pages", damaged)
-    from = (open("s").begin_in(prefix(0, 0), which) catch Damaged(_) {
-      continue
-    }) catch :withdrawn {
+  with_each_damaged(pages_in_use(), () => {
+    from = (open("s").begin_in(prefix(0, 0), which) catch Damaged(_) { return }) catch :withdrawn {
       expect number == 3
-      continue
+      return
     }
 
     expect number == 4
+    var found = List<Observation>()
     _ = resume(from.token(), none, edit found) catch Damaged(_) {
       expect found.is_empty() or found == numbered(4, 5)
-      continue
+      return
     }
 
     expect found == numbered(4, 5)
-  }
+  })
 }
 
 test "a withdrawal from a store whose pages are gone doesn't create them" {
