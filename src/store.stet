@@ -5,7 +5,7 @@
 // Callers start at `add` and `withdraw` in store/writers.stet, or at `open` in store/readers.stet.
 // This file has the ways that those can fail, and what they share.
 part store/writers, store/commits, store/recovery
-part store/readers, store/verification
+part store/readers, store/cursors, store/verification
 part store/files, store/locks
 
 import file_details
