@@ -94,6 +94,28 @@ test "a named batch is retried, withdrawn and listed" with scenarios {
   })
 }
 
+test "a batch of the extreme values, in every spelling, is scanned and withdrawn" with scenarios {
+  with_machine(() => {
+    lowest = "-9223372036854775808 -32768\n"
+    highest = "9223372036854775807 32767\n"
+    input = "\u{feff}FF-FF-FF-FF-FF-FF {highest}000000000000 {lowest}"
+      + "e0:00:00:00:00:00\t+7\t-061\ndf:ff:ff:ff:ff:ff 8 -70\n"
+    expect run_command("add v", input) == printed("committed batch 1: 4 added\n")
+    expect run_command("add v", input: "e0:00:00:00:00:01 9 -50\n\ne0:00:00:00:00:02 9 32768\n")
+      == refused(2, "line 3: the signal isn't a whole number from -32768 to 32767")
+
+    expect run_command("scan v ff/3")
+      == printed("e0:00:00:00:00:00 7 -61\nff:ff:ff:ff:ff:ff {highest}")
+    expect run_command("scan v bits:0") == printed("00:00:00:00:00:00 {lowest}")
+    expect run_command("resume v 84c090929a") == refused(2, "the cursor is mistyped or incomplete")
+
+    expect run_command("withdraw v 001") == printed("withdrew batch 1: 4 removed\n")
+    expect run_command("withdraw v 1") == printed("already withdrew batch 1: 4 removed\n")
+    expect run_command("check v")
+      == printed("batches 1\nobservations 0\nlevels 1\nused-pages 4\nfree-pages 0\n")
+  })
+}
+
 test "a withdrawal that's repeated or refused changes nothing" with scenarios {
   with_survey(() => {
     expect run_command("add s --name none").exit_code == 0
