@@ -35,7 +35,14 @@ None.
   It's printed in lower case with colons.
 - In a prefix such as `ff/3`, the bits past the length are ignored, and a length beyond the digits
   given is refused.
-- Blank lines in a batch are skipped. An empty batch commits, and gets a number.
+- Blank lines in a batch are skipped, even a last one with no newline. An empty batch commits, and
+  gets a number.
+- In a listing, a missing name is `-`, and so is each time of an empty batch.
+- `check` counts a withdrawn batch, but not its observations. Its counts of pages cover every tree.
+- A withdrawal is safe to repeat, and then prints `already withdrew`. An `add` under a withdrawn
+  batch's name exits with 2, even with the same observations.
+- `--batch` exits with 2 for an unknown batch, and for a withdrawn one even if it's empty, and says
+  which. The limit counts only that batch's lines, and `resume` takes no `--batch`.
 - A lookup or a scan that finds nothing prints nothing, and exits with 0, unless its `--batch` is
   refused.
 - `--limit 0` prints only a cursor, which fixes the start of a scan for later. If nothing matches,
@@ -44,12 +51,13 @@ None.
   even if they have names. One that lacks only the withdrawal of an empty batch refuses it.
 - A cursor from a scan of one batch is taken or refused by a copy as any other is. So the copy needs
   all that the store had when the scan began, and not just that batch.
-- A command refuses an option that it doesn't take as unknown, and names it as it was typed, even if
-  it's repeated.
+- An option that's given twice, even with the same value, exits with 2 and does nothing. But one
+  that the command doesn't take is refused as unknown, and named as it was typed.
 - A bad name is refused before the batch is read. A BATCH that's neither a number nor a name is
   refused before the store is opened. A batch's number may have leading zeros.
 - An `add` with a taken name, and a `withdraw` that's repeated or refused, change neither file. They
   still take their turn, and still refuse a hard-linked store.
+- A reader doesn't hold up a writer, or wait for one to finish.
 - A store can be renamed or replaced while it's in use. A run keeps to the folder that it has
   opened, and a writer opens the one that has the name when its turn comes.
 - The store's folder may be reached through a symbolic link, but `head` and `pages` can't be

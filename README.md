@@ -1,12 +1,18 @@
 # apradix
 
-A crash-safe store for wireless signal observations, indexed by 48-bit hardware address in a paged
-radix tree. It has bit-prefix scans, and cursors that a later run can resume. A batch can be named,
-so that it's safe to add again. It can be scanned alone, and a wrong one can be withdrawn.
+apradix stores the observations of a wireless survey, and finds them again by hardware address or by
+any leading bits of one. An observation is an access point's 48-bit address, a time and a signal
+strength. You add them in batches, and a committed batch survives a crash. A long scan can stop
+early, and a later run can resume it.
 
-## Using it
+## A first survey
 
-Build it with `stet build -o tmp/apradix`, and put that on your PATH.
+Build the program from the top of this project, and move to a scratch folder:
+
+    stet build -o tmp/apradix && cd tmp && PATH="$PWD:$PATH"
+
+Write a survey with one `ADDRESS TIME SIGNAL` line for each observation, and add it to a store. A
+store is a folder, here `city`, and the first `add` creates it.
 
     $ cat > survey.txt <<END
     f0:9f:c2:00:00:01 1700000003 -70
@@ -16,77 +22,66 @@ Build it with `stet build -o tmp/apradix`, and put that on your PATH.
     END
     $ apradix add city survey.txt --name north
     committed batch 1: 4 added
-    $ apradix add city survey.txt --name north
-    already committed batch 1: 4 added
+
+Look up one address, and then scan all the addresses that begin with a prefix.
+
     $ apradix lookup city 00:1a:2b:3c:4d:5e
     00:1a:2b:3c:4d:5e 1700000000 -61
     00:1a:2b:3c:4d:5e 1700000002 -63
-    $ apradix scan city f0:9f:c2:80/25
-    f0:9f:c2:80:00:00 1700000001 -48
-    $ apradix scan city f0:9f:c2:00 --batch north
+    $ apradix scan city f0:9f:c2
     f0:9f:c2:00:00:01 1700000003 -70
-    $ cursor=$(apradix scan city --limit 3 | sed -n 's/^cursor //p')
+    f0:9f:c2:80:00:00 1700000001 -48
+
+Stop a scan after three observations. Its last line has a cursor, which is one long word that says
+where it stopped. Give that to `resume` for the rest.
+
+    $ apradix scan city --limit 3 | tee first.txt
+    00:1a:2b:3c:4d:5e 1700000000 -61
+    00:1a:2b:3c:4d:5e 1700000002 -63
+    f0:9f:c2:00:00:01 1700000003 -70
+    cursor ...
+    $ apradix resume city "$(sed -n 's/^cursor //p' first.txt)"
+    f0:9f:c2:80:00:00 1700000001 -48
+
+## Commands
+
+| Command | What it does |
+|-|-|
+| `add STORE [FILE] [--name NAME]` | It commits the lines of FILE, or of standard input, as one batch. One bad line refuses them all, and so does a last line with no newline. |
+| `lookup STORE ADDRESS` | It prints one address's observations, in the order that they were added. |
+| `scan STORE [PREFIX]` | It prints the observations under PREFIX, in address order. A prefix is hex digits (`f0:9f:c`), the first bits of some (`f0:9f:c0/18`), or bits (`bits:10110`). |
+| `resume STORE CURSOR` | It goes on with a lookup or a scan, and gives the store as it was when that began. A cursor doesn't expire, and can be used again. |
+| `batches STORE` | It prints each batch's number, name, count, earliest and latest times, and `kept` or `withdrawn`. |
+| `check STORE` | It verifies every page in use, and counts the batches, observations and pages. |
+| `withdraw STORE BATCH` | It leaves a batch out of later scans, for good. BATCH is a number or a name. |
+
+`lookup`, `scan` and `resume` take `--limit N`, or `-n N`, and print a cursor if more than N remain.
+`lookup` and `scan` take `--batch BATCH`, which keeps them and their cursors to that batch.
+
+The exit code is 1 if a file can't be used, 2 for a bad argument, line, name, batch or cursor, and 3
+if the store is damaged.
+
+If `add` or `withdraw` is killed or exits with 1, its work is done whole or not at all. Run it
+again, unless it was an `add` with no name, which could then be stored twice. A name makes that
+safe, because a later `add` with the same name stores nothing. Given the same observations in the
+same order, it prints `already committed`, and otherwise it exits with 2.
+
+A name is 1 to 64 ASCII letters, digits, dots, underscores and hyphens. It begins with a letter or
+digit and isn't all digits, and case matters.
+
+## Withdrawing a batch
+
+If a survey turns out to be wrong, withdraw it. **This can't be undone,** and the batch's name can't
+be used again.
+
     $ apradix withdraw city north
     withdrew batch 1: 4 removed
     $ apradix batches city
     1 north 4 1700000000 1700000003 withdrawn
-    $ apradix resume city "$cursor"
-    f0:9f:c2:80:00:00 1700000001 -48
 
-| Command | What it does |
-|-|-|
-| `add STORE [FILE] [--name NAME]` | Commits the `ADDRESS TIME SIGNAL` lines of FILE, or of standard input, as one batch. It creates the folder STORE if need be. One bad line refuses the whole batch. |
-| `withdraw STORE BATCH` | Leaves the batch with that number or name out of every lookup and scan that begins later. It can't be undone, and is safe to repeat. |
-| `lookup STORE ADDRESS [--batch BATCH]` | Prints one address's observations, in the order that they were added. |
-| `scan STORE [PREFIX] [--batch BATCH]` | Prints those whose addresses begin with PREFIX, in address order. A prefix is hex digits (`f0:9f:c`), the first bits of some (`f0:9f:c0/18`), or bits (`bits:10110`). |
-| `resume STORE CURSOR` | Goes on with a lookup or a scan. It doesn't see what was added after that began, and still gives what was withdrawn after. |
-| `batches STORE` | Prints `NUMBER NAME COUNT EARLIEST LATEST STATE` for each batch. STATE is `kept` or `withdrawn`. A missing name, and each time of an empty batch, is `-`. |
-| `check STORE` | Verifies every page in use, and prints the counts of batches, observations and pages. It counts a withdrawn batch, but not its observations. |
-
-`lookup`, `scan` and `resume` take `--limit N`. If more than N remain, the last line is
-`cursor CURSOR`. A cursor doesn't expire, and can be used more than once.
-
-With `--batch BATCH`, a number or a name, `lookup` and `scan` print only what that batch added. The
-limit counts only those lines, and the cursor keeps to the batch, so `resume` takes no `--batch`. An
-unknown batch exits with 2. So does a withdrawn one, even if it's empty, and the message says that
-it was withdrawn. A scan that began before the withdrawal still finishes, and so do its cursors.
-
-`--batch`, `--name` and `--limit` (or `-n`) can each be given only once. A repeat, even with the
-same value, exits with 2 and does nothing.
-
-The exit code is 1 if a file can't be used, 2 for a bad argument, line, name, batch or cursor, and 3
-if the store is damaged. If `add` or `withdraw` is killed or exits with 1, its work is done whole or
-not at all. Run it again, unless it was an `add` with no name, which could then be stored twice.
-
-A name is 1 to 64 ASCII letters, digits, dots, underscores and hyphens. It begins with a letter or
-digit and isn't all digits, and case matters. It's taken for good when its batch commits, and a
-later `add` with it stores nothing. Given the same observations in the same order, that prints
-`already committed`, which is as firm as `committed`. If they're different, or the batch was
-withdrawn, it exits with 2.
-
-**Withdrawing doesn't erase.** The observations stay in the file, a cursor from before still gives
-them, and their room is never given back.
-
-Batches that were added before there was a `batches` command aren't listed, and can't be withdrawn
-or scanned alone, since nothing records which observations were theirs. `withdraw` and `--batch` say
-so, and exit with 2.
-
-Every line of a batch has to end with a newline, unless it's blank. A last line without one may have
-been cut short, so it refuses the batch. A cut just after a newline can't be noticed, so compare the
-count that `add` prints with the one that you expect.
-
-An `add` or a `withdraw` that exits with 3 leaves both files as it found them, so you can still put
-the right one back. But it doesn't read every page. An old `head` whose trees are intact, as far as
-it needs them, can't be told from a killed batch. So it goes ahead, and the later batches and
-withdrawals are lost for good.
-
-Don't copy a store by hard links, as `cp -al` does. While `pages` has more than one, both stores can
-be read, but `add` and `withdraw` exit with 1 and change neither. Remove the other link, or use a
-real copy.
-
-While a reader is open, no page is reused, so each batch makes the file grow. With one stalled scan,
-100 batches of 1,000 took a store from 65 MB to 494 MB. Later batches reuse that room, but it's
-never given back.
+Later lookups and scans leave the batch out, and `--batch` refuses it. But withdrawing doesn't
+erase. The observations keep their room in the file, and a scan or a cursor from before still gives
+them.
 
 ## Backing up
 
@@ -122,49 +117,56 @@ A copy that has all the batches and withdrawals that a scan began with takes its
 came later. One that lacks any of those observations or withdrawals refuses them with exit code 2,
 even if they were added or withdrawn again.
 
-That rests on an id for each batch, which the first versions didn't save. Their stores and cursors
-still work. But if one of them added different batches to two copies, a cursor that was taken before
-any batch had an id may be accepted by the wrong copy, and give other observations. Once this
-version has run `add` on a store, those without `batches` report it as damaged. Nor can they read
-its cursors. A version without `--batch` refuses a cursor that keeps to one batch.
+## Limits
+
+- **A survey that's cut between lines looks whole.** Compare the count that `add` prints with the
+  one that you expect. A named batch that was cut keeps its name, so withdraw it, and add the whole
+  survey under a new one.
+- **A batch is held in memory.** Adding ten million observations took about 80 bytes for each with
+  random addresses, and 114 with one address.
+- **The room on disk depends on the addresses.** Ten million observations took 260 to 730 MB, but
+  crafted addresses can take about 600 MB for one million.
+- **An open reader makes the file grow,** since no page is reused until it ends. With one stalled
+  scan, 100 batches of 1,000 took a store from 65 MB to 494 MB. Later batches reuse that room, but
+  it's never given back.
+- **A scan reads past other batches, and withdrawn ones,** at about 0.35 s for ten million
+  observations. So `--limit` can be slower with `--batch` than without.
+- **Writers take turns.** After a long wait for the lock, a writer advises ending the run that holds
+  it. Look first, since that may be a healthy backup.
+- **A damaged page stops a scan,** but prefixes that avoid that page still read.
+- **An old `head` file can pass for the right one.** A writer that exits with 3 leaves both files as
+  it found them, so you can put the right one back. But if the pages that it needs are intact, it
+  goes ahead, and the later batches and withdrawals are lost for good.
+- **Don't copy a store by hard links,** as `cp -al` does. Both stores can be read, but `add` and
+  `withdraw` exit with 1 until the other link to `pages` is gone.
+
+Otherwise, ten million observations took about 2 s to add and 2 s to scan. With 50,000 batches, a
+small add took 3 to 4 ms and a lookup about 1 ms, which `slow/many_batches.py` measures.
+
+## Earlier versions
+
+Stores and cursors from earlier versions still work, with these exceptions.
+
+- Batches from before the `batches` command aren't listed, and `withdraw` and `--batch` refuse them.
+- The first versions gave batches no ids. If one of them added different batches to two copies of a
+  store, a cursor from before any batch had an id may be accepted by the wrong copy.
+- Versions without `batches` can't read this version's cursors, and report a store that it has added
+  to as damaged. A version without `--batch` refuses a cursor that keeps to one batch.
 
 ## How it works
 
-A store has two files. `pages` holds the tree in 4,096-byte pages, and `head` names its root.
+A store has two files. `pages` holds a radix tree in 4,096-byte pages, and `head` names its root.
+The tree branches on the bits of the address, and then on a serial number that counts the
+observations, so one address can fill many pages. Smaller trees in the same file hold the batches'
+ids, their catalog and the withdrawals.
 
-- **The tree** branches on the bits of the address, and then on those of a serial number, so one
-  address can fill many pages. A full page splits at the first bit where its entries differ.
-- **A batch** checks the pages that it will change, copies them, syncs the copies, and then replaces
-  `head` atomically. There's no log to replay. The next batch reuses the old pages, unless a reader
-  is open.
-- **A cursor** holds the next key, and the count of observations, the last batch's id and the last
-  withdrawal when the scan began. With `--batch`, it also holds that batch's run of serial numbers.
-  It names no page.
-- **The history** has a random 64-bit id for each batch that isn't empty. The newest are in `head`,
-  and the rest in a second tree in `pages`, at about 35 bytes each. `check` counts those pages too.
-- **The catalog** has each batch's name, times and run of serial numbers, and an index of the names.
-  A retry is compared with the stored observations themselves.
-- **A withdrawal** saves its batch's run, its place in the order of withdrawals and a random id, and
-  is committed as a batch is. A scan reads the list of runs, and leaves out those that it began
-  with. These and the catalog are trees in `pages` too, and take about 130 to 560 bytes a batch.
-- **Writers** take turns. Readers see one commit, and don't hold up a writer.
-
-Ten million observations took about 2 s to add and 2 s to scan, and 260 to 730 MB on disk, depending
-on how their addresses cluster. A lookup reads four pages at that size, and a batch of 1,000 takes
-about 20 ms. A batch is held in memory, at up to about 80 bytes an observation. Each batch also
-reads the directory pages, to find free ones. With 50,000 named batches, 1,000 of them withdrawn, a
-small add or a withdrawal took 3 to 4 ms, and a lookup or a resume about 1 ms, which
-`slow/many_batches.py` measures. A retry takes up to as long as its add did. A scan still has to
-read past withdrawn observations, except where one address has many.
-
-With `--batch`, it reads past other batches' in the same way, at about 0.35 s for ten million. So a
-whole scan takes no longer than it would without the option. But with `--limit` it can take longer,
-since a small batch's next line may be far off, or there may be none.
+A writer, which is `add` or `withdraw`, copies the pages that it changes, syncs the copies, and then
+replaces `head` in one step. A cursor holds the next key and names no page, so no split affects it.
+To read the code, start at `src/store.stet`.
 
 ## What's proved
 
-These hold of the engine for every input, within the limits that follow them. A *writer* is `add` or
-`withdraw`.
+`stet prove` proves these of the engine, for every input.
 
 - **Prefixes.** A prefix matches just the addresses that begin with its bits.
 - **Scans.** A scan gives every matching observation that was stored, and not withdrawn, when it
@@ -199,56 +201,33 @@ These hold of the engine for every input, within the limits that follow them. A 
   link when its turn comes, has written no page, cut nothing off and saved no head.
 - **Formats.** A page, a head and a cursor each read back as they were written.
 
-### Where the proofs stop
+## What's only tested
 
-- **That a valid command succeeds is only tested.** Most of the rules say what's true if it does.
-  Which batches `--batch` and `withdraw` refuse as unknown or too old is only tested too.
-- **The command around the engine is only tested.** That covers reading lines and arguments, handing
-  them to the engine, and printing its answers. It also covers all messages and exit codes, the
-  number and count that a writer prints, and all of `batches` and `check`.
-- **Each proof is about one run.** It takes the file to agree with that run's reads and writes
-  (`src/image.stet`). That a batch survives a kill or a power loss, and that runs at the same time
-  don't harm each other, also rests on the disk, the syncs and the locks, and is only tested.
-- **That damage is noticed is only tested.** It rests on the checksums. To the proofs, "stored"
-  means that the head leads to it, so they say nothing of what a wrong head has lost.
-- **That a copy which has gone its own way refuses a cursor is only tested.** The proofs know a
-  batch or a withdrawal by its id, and that two copies never pick the same id rests on chance. The
-  first versions' batches have no ids, so for those only the count of observations is compared.
-- **The head is believed** about its count of observations and which withdrawal was last. It's
-  proved that a writer keeps both right if they were. If someone writes a wrong count with a good
-  checksum, `check` reports it, but a scan may leave observations out, and `add` may stop with exit
-  code 101.
+`stet test --scripts` tests the rest. It also runs the examples above, and the commands for backing
+up and restoring, as they're shown.
 
-## What's only tested, or checked as it runs
+- **Only tests show that a valid command succeeds.** Most of the proved rules say what's true if it
+  does. Tests compare adds, retries, withdrawals, listings and scans with plain lists, on pages of
+  as few as two entries. They also cover where pages split, and which batches are refused as unknown
+  or too old.
+- **The command around the engine is only tested.** That's reading lines and options, handing them
+  to the engine, all that's printed, the exit codes, and all of `batches` and `check`.
+- **Surviving crashes, and other runs, is only tested.** Each proof is about one run, and takes the
+  file to agree with that run's reads and writes. Tests kill a writer, cut the power, fail the disk
+  or replace the store at each file operation, and run commands in pairs.
+- **Only tests show that damage is noticed.** That rests on checksums, which are checked on every
+  read. Tests damage each byte of a store, and check that a writer meets the damage in its way
+  before it changes anything. To the proofs, "stored" means that the head leads to it, so they say
+  nothing of what a wrong head has lost.
+- **Only tests show that a copy which has gone its own way refuses a cursor.** The proofs know a
+  batch or a withdrawal by its random 64-bit id, and that two copies never pick the same one rests
+  on chance.
+- **Only tests show that a scan leaves out none of a batch that's listed as kept.** That rests on
+  the two records of each withdrawal agreeing, which `check` verifies.
+- **Only tests show that earlier versions' stores and cursors still read.**
 
-- A page's order is checked on every read and write, and the proofs rely on that check. That a batch
-  never trips it, and where pages split, is only tested.
-- Each read of a batch's entry checks that it's just what that batch would be written as, and each
-  scan checks that no withdrawn runs overlap. The proofs rely on both.
-- Names, retries, withdrawals, listings and scans, of all batches or of one, are compared with plain
-  lists, with cursors and open readers from before and after each withdrawal.
-- That a scan leaves out none of a batch that's listed as kept is tested in that way. It rests on
-  the withdrawn runs matching the list of withdrawn batches, which `check` verifies.
-- A repeated option is refused. That's tested for each command's options, in each spelling.
-- The commands above for backing up and restoring are run as they're shown, by `test/backup.py`,
-  beside writers and a scan, and with stores and backups that are missing or damaged.
-- A page's checksum is checked on every read. The head and each cursor have a checksum too. Tests
-  damage each byte of a store, and build bad trees and heads whose checksums are good.
-- That `add` meets all the damage in its way before it changes anything, and that it doesn't create
-  a missing `pages`, is tested on generated stores with each page damaged in turn or a file gone.
-  `withdraw` and a named `add` are tested so on one store.
-- If a page goes bad after `add` has begun to write, it says that the file has changed, and exits
-  with 1. That's tested at each file operation.
-- Inserting, splitting and scanning, whole or in pieces with batches between them, are compared
-  with a plain list, on pages of as few as two entries and at both ends of the address range.
-- Batches and withdrawals are all or nothing, and a retry finishes them just once, under a simulated
-  kill, power loss or disk error at each file operation, and under real kills. Pairs of commands are
-  run at the same time.
-- A store is replaced by another at each file operation of `add`, `withdraw`, `scan` and `check`,
-  and is copied by hard links at each one of `add`. A batch that fails, as on a full disk, takes no
-  room from the next.
-- Copies of a store are added to, withdrawn from and restored at random, and each cursor is tried on
-  each copy.
-- A batch is cut short at each of its bytes, and no part of a line is stored.
-- Two stores (in `src/golden/`) and three cursors that earlier versions saved still read, and two
-  more cursors are still spelled as they were. Never make them again to get a test to pass.
+The proofs rely on three things that are checked on every read: a page is in order, a batch's entry
+is well formed, and no withdrawn batches overlap. They also believe the head's count of observations
+and its last withdrawal, which a writer is proved to keep right. If someone forges a count with a
+good checksum, `check` reports it, but a scan may leave observations out, and `add` may stop with
+exit code 101.
