@@ -22,7 +22,9 @@ pub fn add(
   new_page_size: PageSize = default_page_size,
   name: Name? = none,
 ) -> Receipt {
-  claim if succeeds { write returned result }
+  // It does and reports just what one call of `write` does.
+  claim write.calls.size <= 1 and if succeeds { write returned result }
+  claim if fails reason { write failed reason }
   claim never uses files except [write]
 
   // What's committed is this batch, numbered on from the head's count.
@@ -62,7 +64,9 @@ pub fn add(
 // Takes a batch out of every scan that begins later, unless that's been done. When it returns, the
 // withdrawal will survive a kill or a power loss.
 pub fn withdraw(path: Path, which: NumberOrName) -> Receipt {
-  claim if succeeds { write returned result }
+  // It does and reports just what one call of `write` does.
+  claim write.calls.size <= 1 and if succeeds { write returned result }
+  claim if fails reason { write failed reason }
   claim never uses files except [write]
 
   // It makes no store.
