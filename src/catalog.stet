@@ -233,6 +233,7 @@ proof fn is_written_with_one_name(batch: Batch, name: Name) {
   own = batch.name else return
   prove own.size == name.size
   prove every at in 0..name.size { own[at] == name[at] } by {
+    // The batch is written with the name's piece for this byte, so its own piece there is the same.
     prove batch.is_written_with(name_record(batch.number, name, at / piece_bytes))
     same_piece_has_same_bytes(batch.number, own, name, at)
   }
